@@ -1,0 +1,71 @@
+const sample = `
+  {
+    "hospital": "H", "weekly_detour_limit": 900,
+    "streets": [
+      {"name": "Ash", "from": "A", "to": "H", "meters": 100},
+      {"name": "Elm", "from": "A", "to": "B", "meters": 250}
+    ],
+    "neighborhoods": [{"name": "East", "junction": "B"}, {"name": "West", "junction": "A"}],
+    "issued": [{"id": "P", "street": "Elm", "first_day": "1970-01-02", "last_day": "1970-01-04"}],
+    "requests": [
+      {"id": "R", "street": "Ash", "days": 2, "earliest": "1970-01-05", "latest": "1970-01-09"}
+    ]
+  }
+  `
+
+test "names become positions, and dates become days" {
+  expect read_docket(sample) == Docket {
+    town: Town {
+      junction_count: 3,
+      hospital: 1,
+      streets: [
+        Street { name: "Ash", from: 0, to: 1, meters: 100 },
+        Street { name: "Elm", from: 0, to: 2, meters: 250 },
+      ],
+      neighborhoods: [
+        Neighborhood { name: "East", junction: 2 },
+        Neighborhood { name: "West", junction: 0 },
+      ],
+    },
+    weekly_detour_limit: 900,
+    issued: [Permit { id: "P", closure: Closure { street: 1, first: 1, last: 3 } }],
+    requests: [Request { id: "R", street: 0, days: 2, earliest: 4, latest: 8 }],
+  }
+}
+
+// What's wrong with the sample once part of it is replaced.
+fn complaint(part: Str, replacement: Str) -> Text {
+  _ = read_docket(sample.replace(part, replacement)) catch e { return e.message }
+  "nothing"
+}
+
+test "a name has to mean exactly one thing" {
+  expect complaint(`"hospital": "H"`, `"hospital": "X"`) == `no junction is named "X"`
+  expect complaint(`"junction": "B"`, `"junction": "X"`) == `no junction is named "X"`
+  expect complaint(`"street": "Elm"`, `"street": "elm"`) == `no street is named "elm"`
+  expect complaint(`"street": "Ash"`, `"street": "Oak"`) == `no street is named "Oak"`
+  expect complaint(`"name": "Elm"`, `"name": "Ash"`) == `more than one street is named "Ash"`
+  expect complaint("West", "East") == `more than one neighborhood is named "East"`
+  expect complaint(`"R"`, `"P"`) == `more than one permit or request is named "P"`
+}
+
+test "a value that's out of range is refused where it stands" {
+  expect complaint(`"R"`, `" "`) == `"requests[0].id": can't be blank`
+  expect complaint("1970-01-04", "1970-01-01") == `"issued[0]": last_day is before first_day`
+  expect complaint("1970-01-09", "1970-01-04") == `"requests[0]": latest is before earliest`
+  expect complaint("1970-01-02", "0000-12-31")
+    == `"issued[0].first_day": can't be before the year 1`
+  expect complaint("1970-01-09", "1970-02-30").starts_with(`"requests[0].latest"`)
+  expect complaint(`"days": 2`, `"days": 0`).starts_with(`"requests[0].days"`)
+  expect complaint("250", "0").starts_with(`"streets[1].meters"`)
+  expect complaint("900", "-1").contains("weekly_detour_limit")
+}
+
+test "a misspelled field isn't skipped" { expect complaint("issued", "isued").contains("isued") }
+
+test "damaged input is read or refused, and never panics" (position: u16, new_byte: u8?) {
+  var source = copy sample.bytes
+  index = Int(position) % source.size
+  if new_byte is some(byte) { source[index] = byte } else { source.truncate(index) }
+  _ = read_docket(source) catch e { expect not e.message.is_empty() }
+}

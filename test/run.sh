@@ -1,0 +1,11 @@
+#!/bin/sh
+# Runs the built program, $PROGRAM, on the example.
+set -eu
+examples=$(dirname "$0")/../examples
+
+test "$("$PROGRAM" "$examples/millbrook.json")" = '1 issued, 6 pending'
+
+code=0
+"$PROGRAM" missing.json 2> err || code=$?
+test "$code" = 2
+grep -qF 'no such file or folder' err
