@@ -1,0 +1,1 @@
+# files: legacy/permit_office.py

@@ -1,0 +1,33 @@
+// Towns and dockets that the tests share.
+import ./input
+import ./permits { Docket }
+import ./town { Neighborhood, Street, Town }
+
+const millbrook_json: [u8] = embed "../examples/millbrook.json"
+
+pub fn millbrook() -> Docket { input.read_docket(millbrook_json) }
+
+// The positions of Millbrook's streets.
+pub const hospital_road = 0
+pub const mill_bridge = 3
+pub const north_bridge = 4
+pub const hill_road = 6
+pub const quarry_lane = 7
+pub const orchard_close = 8
+
+// A town of five junctions, with the hospital at 0. It may have loops, parallel streets and parts
+// that aren't connected.
+pub type SmallJunction = Int where 0 <= it < 5
+pub type SmallMeters = u32 where 1 <= it <= 9
+pub data SmallTown { streets: [(SmallJunction, SmallJunction, SmallMeters); 8] }
+
+pub fn SmallTown.town(self) -> Town {
+  Town {
+    junction_count: 5,
+    hospital: 0,
+    streets: @streets.map(((from, to, meters)) => Street { name: "{from}-{to}", from, to, meters }),
+    neighborhoods: [1, 2].map(junction => Neighborhood { name: "N{junction}", junction }),
+  }
+}
+
+pub type SmallStreet = Int where 0 <= it < 8
