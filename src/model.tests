@@ -1,4 +1,5 @@
 // The rules, worked out slowly and plainly. Nothing here calls the program's code or the Python.
+import ./permits { Closure }
 import ./town { Town }
 
 // Each junction's distance to the hospital, or none if it has no open route.
@@ -33,4 +34,15 @@ pub fn detour(town: Town, closed: [Size]) -> (Int, List<Size>) {
   }
 
   (meters, cut_off)
+}
+
+pub fn closed_on(closures: [Closure], day: Int) -> List<Size> {
+  covering = closures.filter(closure => closure.first <= day <= closure.last)
+  Set.of(covering.map(closure => closure.street)).keys().sorted()
+}
+
+pub fn week_meters(town: Town, closures: [Closure], monday: Int) -> Int {
+  var meters = 0
+  for day in monday..monday + 7 { meters += detour(town, closed_on(closures, day)).0 }
+  meters
 }

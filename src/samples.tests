@@ -1,6 +1,7 @@
 // Towns and dockets that the tests share.
+import ./calendar { Day }
 import ./input
-import ./permits { Docket }
+import ./permits { Closure, Docket }
 import ./town { Neighborhood, Street, Town }
 
 const millbrook_json: [u8] = embed "../examples/millbrook.json"
@@ -31,3 +32,19 @@ pub fn SmallTown.town(self) -> Town {
 }
 
 pub type SmallStreet = Int where 0 <= it < 8
+
+// Four weeks, which begin on a Monday.
+pub type SmallDay = Int where 4 <= it < 32
+pub type SmallDays = Int where 1 <= it <= 9
+pub data SmallClosure { street: SmallStreet, first: SmallDay, days: SmallDays }
+
+pub fn SmallClosure.closure(self) -> Closure {
+  Closure { street: @street, first: @first, last: @first + @days - 1 }
+}
+
+// A day in March 2027, which begins on a Monday.
+pub fn march(day_of_month: Int) -> Day { 20_877 + day_of_month }
+
+pub fn closed_in_march(street: Size, first: Int, last: Int) -> Closure {
+  Closure { street, first: march(first), last: march(last) }
+}
