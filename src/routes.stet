@@ -1,0 +1,172 @@
+// Whether the neighborhoods can reach the hospital. The old Python module answers that too, but
+// nothing can be proved about it, so the last word is here.
+import ./permits { Closure }
+import ./town { Town }
+
+spec fn is_open(closures: [Closure], street: Int, day: Int) -> Bool {
+  every closure in closures {
+    not (closure.street == street and closure.first <= day <= closure.last)
+  }
+}
+
+spec fn are_joined(town: Town, closures: [Closure], day: Int, a: Int, b: Int) -> Bool {
+  any position, street in town.streets {
+    is_open(closures, position, day)
+      and ((street.from == a and street.to == b) or (street.from == b and street.to == a))
+  }
+}
+
+// A route lists its junctions, from the hospital outward.
+spec data Route { junctions: List<Int> }
+
+spec fn is_route(town: Town, closures: [Closure], day: Int, route: [Int], end: Int) -> Bool {
+  route.size > 0
+    and route[0] == town.hospital
+    and route[route.size - 1] == end
+    and every i in 1..route.size { are_joined(town, closures, day, route[i - 1], route[i]) }
+}
+
+pub spec fn has_route(town: Town, closures: [Closure], day: Int, junction: Int) -> Bool {
+  any route: Route { is_route(town, closures, day, route.junctions, junction) }
+}
+
+// For each junction, the junctions that are one open street away.
+fn open_neighbors(town: Town, closures: [Closure], day: Int) -> List<List<Size>> {
+  claim result.size == town.junction_count
+  claim every a in 0..result.size {
+    every b in result[a] {
+      b < town.junction_count and are_joined(town, closures, day, a, b)
+    }
+  }
+
+  claim every position, street in town.streets {
+    if is_open(closures, position, day) {
+      result[street.from].has(street.to) and result[street.to].has(street.from)
+    }
+  }
+
+  var closed = Set<Int>()
+  for at, closure in closures {
+    invariant every street: Int {
+      closed.has(street) == not is_open(closures[..at], street, day)
+    }
+
+    if closure.first <= day <= closure.last { closed.add(closure.street) }
+  }
+
+  var neighbors = List.filled(town.junction_count, List<Size>())
+  for position, street in town.streets {
+    if closed.has(position) { continue }
+    neighbors[street.from].push(street.to)
+    neighbors[street.to].push(street.from)
+  }
+
+  neighbors
+}
+
+fn reachable_junctions(town: Town, closures: [Closure], day: Int) -> List<Bool> {
+  claim result.size == town.junction_count
+  claim every junction in 0..result.size {
+    result[junction] == has_route(town, closures, day, junction)
+  }
+
+  neighbors = open_neighbors(town, closures, day)
+  var reached = List.filled(town.junction_count, false)
+  var waiting: List<Size> = [town.hospital]
+  reached[town.hospital] = true
+  proof hospital_has_route(town, closures, day)
+  while waiting.pop() is some(junction) {
+    invariant reached.size == town.junction_count and reached[town.hospital]
+    invariant every a in waiting { a < reached.size and reached[a] }
+    invariant every a in 0..reached.size {
+      if reached[a] { has_route(town, closures, day, a) }
+    }
+
+    invariant every a in 0..reached.size {
+      if reached[a] and not waiting.has(a) {
+        every b in neighbors[a] { reached[b] }
+      }
+    }
+
+    for at, next in neighbors[junction] {
+      invariant reached.size == town.junction_count and reached[town.hospital] and reached[junction]
+      invariant every a in waiting { a < reached.size and reached[a] }
+      invariant every a in 0..reached.size {
+        if reached[a] { has_route(town, closures, day, a) }
+      }
+
+      invariant every a in 0..reached.size {
+        if reached[a] and not waiting.has(a) and a != junction {
+          every b in neighbors[a] { reached[b] }
+        }
+      }
+
+      invariant every b in neighbors[junction][..at] { reached[b] }
+
+      if reached[next] { continue }
+      proof route_extends(town, closures, day, junction, next)
+      reached[next] = true
+      waiting.push(next)
+    }
+  }
+
+  proof routes_stay_inside(town, closures, day, reached)
+  reached
+}
+
+// The neighborhoods that have no open route to the hospital on this day.
+pub fn cut_off_on(town: Town, closures: [Closure], day: Int) -> List<Size> {
+  claim every n in result { n < town.neighborhoods.size }
+  claim every n, neighborhood in town.neighborhoods {
+    result.has(n) == not has_route(town, closures, day, neighborhood.junction)
+  }
+
+  reached = reachable_junctions(town, closures, day)
+  var cut_off = List<Size>()
+  for n, neighborhood in town.neighborhoods {
+    if not reached[neighborhood.junction] { cut_off.push(n) }
+  }
+
+  cut_off
+}
+
+proof fn hospital_has_route(town: Town, closures: [Closure], day: Int) {
+  claim has_route(town, closures, day, town.hospital)
+
+  route = Route { junctions: [town.hospital] }
+  prove is_route(town, closures, day, route.junctions, town.hospital)
+}
+
+proof fn route_extends(town: Town, closures: [Closure], day: Int, a: Int, b: Int) {
+  require has_route(town, closures, day, a), are_joined(town, closures, day, a, b)
+  claim has_route(town, closures, day, b)
+
+  prove every route: Route {
+    if is_route(town, closures, day, route.junctions, a) { has_route(town, closures, day, b) }
+  } by {
+    longer = Route { junctions: route.junctions + [b] }
+    prove is_route(town, closures, day, longer.junctions, b)
+  }
+}
+
+// No open street leads out of the marked junctions, so no route does.
+proof fn routes_stay_inside(town: Town, closures: [Closure], day: Int, marked: [Bool]) {
+  require marked.size == town.junction_count, marked[town.hospital]
+  require every position, street in town.streets {
+    if is_open(closures, position, day) { marked[street.from] == marked[street.to] }
+  }
+
+  claim every a in 0..marked.size {
+    if has_route(town, closures, day, a) { marked[a] }
+  }
+
+  prove every a in 0..marked.size {
+    every route: Route {
+      if is_route(town, closures, day, route.junctions, a) { marked[a] }
+    }
+  } by {
+    prove every i in 0..route.junctions.size {
+      0 <= route.junctions[i] < marked.size and marked[route.junctions[i]]
+    }
+  }
+}
