@@ -19,3 +19,33 @@ pub data Docket {
   issued: List<Permit>,
   requests: List<Request>,
 }
+
+// Each request's closure, in application order, or none for a request that has no dates.
+pub type Dates = List<Closure?>
+
+// Everything that's closed if these dates are granted.
+pub fn Docket.closures_with(self, dates: [Closure?]) -> List<Closure> {
+  claim every permit in @issued { result.has(permit.closure) }
+  claim every granted in dates {
+    if granted is some(closure) { result.has(closure) }
+  }
+
+  @issued.map(permit => permit.closure) + dates.filter_map(granted => granted)
+}
+
+pub fn Request.is_met_by(self, closure: Closure) -> Bool {
+  closure.street == @street
+    and closure.last - closure.first + 1 == @days
+    and @earliest <= closure.first
+    and closure.last <= @latest
+}
+
+// Whether there's an entry for each request, and each one with dates got what it asked for.
+pub fn Docket.is_met_by(self, dates: [Closure?]) -> Bool {
+  if dates.size != @requests.size { return false }
+  for job, request in @requests {
+    if dates[job] is some(closure) and not request.is_met_by(closure) { return false }
+  }
+
+  true
+}

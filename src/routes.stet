@@ -130,6 +130,71 @@ pub fn cut_off_on(town: Town, closures: [Closure], day: Int) -> List<Size> {
   cut_off
 }
 
+pub spec fn all_have_routes(town: Town, closures: [Closure], day: Int) -> Bool {
+  every neighborhood in town.neighborhoods { has_route(town, closures, day, neighborhood.junction) }
+}
+
+// This is before any closure can begin, so every street is open.
+pub const before_any_work = Int.min_value()
+
+// Returns the first day on which a neighborhood is cut off, which may be `before_any_work`.
+pub fn first_unsafe_day(town: Town, closures: [Closure]) -> Int? {
+  claim if result is some(day) { not all_have_routes(town, closures, day) }
+  claim if result is none {
+    every day: Int { all_have_routes(town, closures, day) }
+  }
+
+  // Things only get worse on a day when a closure begins.
+  var days = closures.map(closure => Int(closure.first))
+  days.push(before_any_work)
+  days.sort()
+  for at, day in days {
+    invariant every earlier in days[..at] { all_have_routes(town, closures, earlier) }
+
+    if not cut_off_on(town, closures, day).is_empty() { return day }
+  }
+
+  prove every closure in closures { days.has(closure.first) }
+  prove every day: Int { all_have_routes(town, closures, day) } by {
+    routes_last(town, closures, latest_start(closures, day), day)
+  }
+
+  none
+}
+
+// The last day, up to this one, on which a closure began.
+spec fn latest_start(closures: [Closure], day: Int) -> Int {
+  claim result == before_any_work or any closure in closures { closure.first == result }
+  claim result == before_any_work or result <= day
+  claim every closure in closures {
+    if closure.first <= day { closure.first <= result }
+  }
+
+  last = closures.last() else return before_any_work
+  earlier = latest_start(closures[..closures.size - 1], day)
+  if last.first <= day { max(earlier, last.first) } else { earlier }
+}
+
+// A route stays open until another closure begins.
+proof fn routes_last(town: Town, closures: [Closure], since: Int, day: Int) {
+  require all_have_routes(town, closures, since)
+  require every closure in closures {
+    if closure.first <= day { closure.first <= since <= day }
+  }
+
+  claim all_have_routes(town, closures, day)
+
+  prove every street: Int {
+    if is_open(closures, street, since) { is_open(closures, street, day) }
+  }
+
+  prove every route: Route, end: Int {
+    if is_route(town, closures, since, route.junctions, end) {
+      is_route(town, closures, day, route.junctions, end)
+    }
+  }
+}
+
 proof fn hospital_has_route(town: Town, closures: [Closure], day: Int) {
   claim has_route(town, closures, day, town.hospital)
 

@@ -17,3 +17,14 @@ test "the neighborhoods that are cut off match the model's" (
   expect cut_off_on(small.town(), closures, day)
     == model.detour(small.town(), model.closed_on(closures, day)).1
 }
+
+test "the first unsafe day is the one that trying every day finds" (
+  small: SmallTown,
+  small_closures: List<SmallClosure>,
+) {
+  closures = small_closures.map(each => each.closure())
+  days = [before_any_work] + List.filled_by(50, day => day)
+  expect first_unsafe_day(small.town(), closures) == days.first_where(
+    day => not model.detour(small.town(), model.closed_on(closures, day)).1.is_empty()
+  )
+}

@@ -1,0 +1,36 @@
+// Dates that are safe to print. The search that proposes them relies on Python's measurements, so
+// its answer is checked here, and the claims say that no Schedule can skip the check.
+import ./permits { Closure, Dates, Docket, Request }
+import ./routes { all_have_routes }
+
+pub type Schedule { pub readonly docket: Docket, pub readonly dates: Dates }
+  claim are_whole_jobs(@docket.requests, @dates)
+  claim keeps_routes_open(@docket, @dates)
+
+// Each job that has dates gets all its days in a row, on its own street and inside its window.
+spec fn are_whole_jobs(requests: [Request], dates: [Closure?]) -> Bool {
+  dates.size == requests.size and every job, request in requests {
+    if dates[job] is some(closure) {
+      closure.street == request.street
+        and closure.last == closure.first + (request.days - 1)
+        and request.earliest <= closure.first
+        and closure.last <= request.latest
+    }
+  }
+}
+
+// Every neighborhood can reach the hospital on every day, with the issued permits where they are.
+spec fn keeps_routes_open(docket: Docket, dates: [Closure?]) -> Bool {
+  closures = docket.issued.map(permit => permit.closure) + dates.filter_map(granted => granted)
+  every day: Int { all_have_routes(docket.town, closures, day) }
+}
+
+pub fn Schedule.checked(docket: Docket, dates: Dates) -> Schedule? {
+  claim if result is some(schedule) { schedule.docket == docket and schedule.dates == dates }
+  claim (result is not none)
+    == (are_whole_jobs(docket.requests, dates) and keeps_routes_open(docket, dates))
+
+  if not docket.is_met_by(dates) { return none }
+  if routes.first_unsafe_day(docket.town, docket.closures_with(dates)) is not none { return none }
+  Schedule { docket, dates }
+}
