@@ -1,5 +1,6 @@
 """The permit office's old module. It's plain Python, and knows nothing of the command that calls it."""
 import heapq
+from datetime import date
 
 
 class StreetMap:
@@ -40,3 +41,38 @@ class StreetMap:
                     distances[neighbor] = total
                     heapq.heappush(queue, (total, neighbor))
         return distances
+
+
+def grant_in_order(street_map, issued, requests):
+    """Gives each request its first free week, and returns each start date, or None for a refusal.
+
+    `issued` lists (street, first date, last date), and `requests` lists (street, days, earliest
+    date, latest date) in application order. A week is free if no other permit holds the street in
+    it. Each closure's detours are judged alone, whatever else is closed that week.
+    """
+    held = {}
+    for street, first, last in issued:
+        held.setdefault(street, []).append(_whole_weeks(first.toordinal(), last.toordinal()))
+
+    starts = []
+    for street, days, earliest, latest in requests:
+        weeks = held.setdefault(street, [])
+        start = _first_free_day(weeks, days, earliest.toordinal())
+        if start + days - 1 > latest.toordinal() or None in street_map.detours([street]):
+            starts.append(None)
+        else:
+            weeks.append(_whole_weeks(start, start + days - 1))
+            starts.append(date.fromordinal(start))
+    return starts
+
+
+def _first_free_day(held_weeks, days, start):
+    for monday, sunday in sorted(held_weeks):
+        if start <= sunday and start + days - 1 >= monday:
+            start = sunday + 1
+    return start
+
+
+def _whole_weeks(first, last):
+    """The Monday of the first day's week and the Sunday of the last's. Ordinal 1 is a Monday."""
+    return first - (first - 1) % 7, last + -last % 7

@@ -1,5 +1,5 @@
 // The rules, worked out slowly and plainly. Nothing here calls the program's code or the Python.
-import ./permits { Closure }
+import ./permits { Closure, Dates, Docket }
 import ./town { Town }
 
 // Each junction's distance to the hospital, or none if it has no open route.
@@ -45,4 +45,30 @@ pub fn week_meters(town: Town, closures: [Closure], monday: Int) -> Int {
   var meters = 0
   for day in monday..monday + 7 { meters += detour(town, closed_on(closures, day)).0 }
   meters
+}
+
+fn week_number(day: Int) -> Int { (day + 3).floor_div(7) }
+
+// Gives each request in turn the first start whose weeks have no other permit on its street.
+pub fn old_dates(docket: Docket) -> Dates {
+  var held = docket.issued.map(permit => permit.closure), dates = Dates()
+  for request in docket.requests {
+    var granted: Closure? = none
+    for first in reverse request.earliest..request.latest - request.days + 2 {
+      last = first + request.days - 1
+      is_free = held.all(
+        other => other.street != request.street
+          or week_number(other.last) < week_number(first)
+          or week_number(other.first) > week_number(last)
+      )
+      if is_free and detour(docket.town, [request.street]).1.is_empty() {
+        granted = Closure { street: request.street, first, last }
+      }
+    }
+
+    if granted is some(closure) { held.push(closure) }
+    dates.push(granted)
+  }
+
+  dates
 }

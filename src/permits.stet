@@ -33,6 +33,18 @@ pub fn Docket.closures_with(self, dates: [Closure?]) -> List<Closure> {
   @issued.map(permit => permit.closure) + dates.filter_map(granted => granted)
 }
 
+// This is before `earliest` if the job is longer than its window.
+pub fn Request.last_start(self) -> i128 { i128(@latest) - (@days - 1) }
+
+pub fn Request.can_start_on(self, start: Int) -> Bool { @earliest <= start <= @last_start() }
+
+pub fn Request.closure_from(self, start: Int) -> Closure {
+  require @can_start_on(start)
+  claim @is_met_by(result)
+
+  Closure { street: @street, first: start, last: start + @days - 1 }
+}
+
 pub fn Request.is_met_by(self, closure: Closure) -> Bool {
   closure.street == @street
     and closure.last - closure.first + 1 == @days

@@ -1,7 +1,7 @@
 // Towns and dockets that the tests share.
 import ./calendar { Day }
 import ./input
-import ./permits { Closure, Docket }
+import ./permits { Closure, Docket, Permit, Request }
 import ./town { Neighborhood, Street, Town }
 
 const millbrook_json: [u8] = embed "../examples/millbrook.json"
@@ -47,4 +47,32 @@ pub fn march(day_of_month: Int) -> Day { 20_877 + day_of_month }
 
 pub fn closed_in_march(street: Size, first: Int, last: Int) -> Closure {
   Closure { street, first: march(first), last: march(last) }
+}
+
+// The window has `slack` more days than the job needs, so at -1 it's too short.
+pub type Slack = Int where -1 <= it <= 12
+pub data SmallRequest { street: SmallStreet, days: SmallDays, earliest: SmallDay, slack: Slack }
+
+pub type SmallLimit = u64 where it <= 60
+
+pub data SmallDocket {
+  town: SmallTown,
+  limit: SmallLimit,
+  issued: [SmallClosure?; 2],
+  requests: [SmallRequest?; 7],
+}
+
+pub fn SmallDocket.docket(self) -> Docket {
+  Docket {
+    town: @town.town(),
+    weekly_detour_limit: @limit,
+    issued: @issued.filter_map(small => Permit { id: "P", closure: (try small).closure() }),
+    requests: @requests.filter_map(small => small.map(job => Request {
+      id: "R",
+      street: job.street,
+      days: job.days,
+      earliest: job.earliest,
+      latest: max(job.earliest, job.earliest + job.days - 1 + job.slack),
+    })),
+  }
 }
