@@ -1,5 +1,5 @@
 // The rules, worked out slowly and plainly. Nothing here calls the program's code or the Python.
-import ./permits { Closure, Dates, Docket }
+import ./permits { Closure, Dates, Docket, Request }
 import ./town { Town }
 
 // Each junction's distance to the hospital, or none if it has no open route.
@@ -71,4 +71,36 @@ pub fn old_dates(docket: Docket) -> Dates {
   }
 
   dates
+}
+
+// What one more closure adds to the detours, or none if it breaks a rule.
+pub fn added_meters(town: Town, limit: Int, others: [Closure], closure: Closure) -> Int? {
+  closures = others + [closure]
+  for day in closure.first..=closure.last {
+    if not detour(town, closed_on(closures, day)).1.is_empty() { return none }
+  }
+
+  var added = 0
+  for week in week_number(closure.first)..=week_number(closure.last) {
+    before = week_meters(town, others, week * 7 - 3)
+    after = week_meters(town, closures, week * 7 - 3)
+    if after > max(limit, before) { return none }
+    added += after - before
+  }
+
+  added
+}
+
+// Tries every start in the window.
+pub fn cheapest(town: Town, limit: Int, others: [Closure], request: Request) -> Closure? {
+  var choices = List<(Int, Int, Int)>()
+  for first in request.earliest..request.latest - request.days + 2 {
+    closure = Closure { street: request.street, first, last: first + request.days - 1 }
+    meters = added_meters(town, limit, others, closure) else continue
+    days = List.filled_by(request.days, offset => first + offset)
+    choices.push((meters, days.count(day => not closed_on(others, day).has(request.street)), first))
+  }
+
+  (_, _, first) = try choices.min()
+  Closure { street: request.street, first, last: first + request.days - 1 }
 }

@@ -1,9 +1,13 @@
 // The permits that the office has issued, and the requests that are waiting for dates.
-import ./calendar { Day }
+import ./calendar { Day, monday_of }
 import ./town { Town }
 
 // A street that's closed from the first day to the last, including both.
 pub data Closure { street: Size, first: Day, last: Day } where first <= last
+
+pub fn Closure.shares_a_week_with(self, other: Closure) -> Bool {
+  monday_of(@first) <= other.last and monday_of(other.first) <= @last
+}
 
 pub data Permit { id: Text, closure: Closure }
 
@@ -11,6 +15,7 @@ pub type Days = Int where it >= 1
 
 // All of the job's days have to fall from `earliest` to `latest`, including both.
 pub data Request { id: Text, street: Size, days: Days, earliest: Day, latest: Day }
+  where earliest <= latest
 
 // All that the office knows. The requests are in application order.
 pub data Docket {
@@ -31,6 +36,10 @@ pub fn Docket.closures_with(self, dates: [Closure?]) -> List<Closure> {
   }
 
   @issued.map(permit => permit.closure) + dates.filter_map(granted => granted)
+}
+
+pub fn Request.window(self) -> Closure {
+  Closure { street: @street, first: @earliest, last: @latest }
 }
 
 // This is before `earliest` if the job is longer than its window.

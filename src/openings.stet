@@ -1,0 +1,98 @@
+// Where one job can go, while the other closures stay where they are.
+import ./calendar { Day, monday_of }
+import ./detours { Meter }
+import ./permits { Closure, Request }
+import ./timeline { Timeline }
+
+pub type Openings {
+  request: Request,
+  weekly_limit: i128,
+  starts: List<Day>,
+
+  // The other closures, by themselves and with the job's street closed for all of its window.
+  without_job: Timeline,
+  with_job: Timeline,
+}
+
+pub fn Openings.new(request: Request, others: [Closure], weekly_limit: i128) -> Openings {
+  window = request.window()
+  nearby = others.filter(other => other.shares_a_week_with(window))
+  Openings {
+    request,
+    weekly_limit,
+    starts: starts_worth_trying(request, nearby + [window]),
+    without_job: Timeline(nearby),
+    with_job: Timeline(nearby + [window]),
+  }
+}
+
+// A window may be years long. Suppose that a job's two ends are both more than a fortnight from any
+// change in the closures. It then also fits a week earlier and a week later, and one of those is at
+// least as good. So only the starts that put one of its ends near a change need to be tried.
+fn starts_worth_trying(request: Request, closures: [Closure]) -> List<Day> {
+  if not request.can_start_on(request.earliest) { return [] }
+
+  var anchors = List<Int>(), starts = List<Day>(), untried: Int = request.earliest
+  for closure in closures {
+    for change in [closure.first, closure.last + 1] {
+      anchors.extend([change, change - request.days])
+    }
+  }
+
+  anchors.sort()
+  for anchor in anchors {
+    for start in max(untried, anchor - 14)..=min(anchor + 14, Int(request.last_start())) {
+      starts.push(start)
+      untried = start + 1
+    }
+  }
+
+  starts
+}
+
+// What the job adds to the detours if it starts on this day. That's none if it would cut off a
+// neighborhood, or add to a week that then exceeds the limit.
+pub fn Openings.added_meters(self, edit meter: Meter, start: Day) -> i128? {
+  closure = @request.closure_from(start)
+  var total: i128 = 0
+  for monday in monday_of(closure.first)..=closure.last by 7 {
+    first = max(monday, closure.first)
+    last = min(monday + 6, closure.last)
+    during = meter.total(@with_job, first, last)
+    if not during.cut_off.is_empty() { return none }
+
+    added = during.meters - meter.total(@without_job, first, last).meters
+    if added > 0 and meter.weekly(@without_job, monday).meters + added > @weekly_limit {
+      return none
+    }
+
+    total += added
+  }
+
+  total
+}
+
+// The job's days on which no other job has its street closed anyway.
+fn Openings.unshared_days(self, start: Day) -> Int {
+  var unshared = 0
+  @without_job.each_part(start, start + @request.days - 1, (streets, days) => {
+    if not streets.has(@request.street) { unshared += days }
+  })
+
+  unshared
+}
+
+// The dates that add the least detour. Ties go to those that share the most days with other jobs on
+// the street, and then to the earliest.
+pub fn Openings.cheapest(self, edit meter: Meter) -> Closure? {
+  var best: Closure? = none, least = i128.max_value()
+  for (_, start) in @starts.map(start => (@unshared_days(start), start)).sorted() {
+    added = @added_meters(edit meter, start) else continue
+    if added < least { (best, least) = (@request.closure_from(start), added) }
+
+    // Nothing can beat this, and measuring the rest would take most of the program's time.
+    if least == 0 { break }
+  }
+
+  best
+}

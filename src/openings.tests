@@ -1,0 +1,78 @@
+import random
+import ./model
+import ./samples { SmallDocket, closed_in_march, march, millbrook }
+import ./samples { hill_road, mill_bridge, north_bridge, orchard_close }
+
+// A day with Mill Bridge closed costs 800 meters, and one with Hill Road closed costs 500.
+fn in_millbrook(street: Size, days: Int, others: [Closure], limit: Int = 99_999) -> Closure? {
+  var meter = Meter(millbrook().town)
+  request = Request { id: "R", street, days, earliest: march(1), latest: march(28) }
+  Openings(request, others, limit).cheapest(edit meter)
+}
+
+test "a job takes the earliest dates that keep a route open" {
+  expect in_millbrook(mill_bridge, 5, []) == closed_in_march(mill_bridge, 1, 5)
+  expect in_millbrook(mill_bridge, 5, [closed_in_march(north_bridge, 5, 6)])
+    == closed_in_march(mill_bridge, 7, 11)
+  expect in_millbrook(orchard_close, 1, []) is none
+}
+
+test "a job waits to share a closure, even where that saves no detour" {
+  street = each(mill_bridge, north_bridge)
+  expect in_millbrook(street, 3, [closed_in_march(street, 20, 24)])
+    == closed_in_march(street, 20, 22)
+}
+
+test "a week may reach the limit, but not pass it" {
+  expect in_millbrook(mill_bridge, 5, [], limit: 4000) == closed_in_march(mill_bridge, 1, 5)
+  expect in_millbrook(mill_bridge, 5, [], limit: 3999) == closed_in_march(mill_bridge, 4, 8)
+  expect in_millbrook(mill_bridge, 5, [], limit: 2399) is none
+}
+
+test "a week that's already over the limit only takes jobs that add nothing" {
+  others = [closed_in_march(hill_road, 1, 7)]
+  expect in_millbrook(hill_road, 2, others, limit: 1600) == closed_in_march(hill_road, 1, 2)
+  expect in_millbrook(mill_bridge, 2, others, limit: 1600) == closed_in_march(mill_bridge, 8, 9)
+}
+
+test "a job that's longer than its window has no dates" {
+  expect in_millbrook(north_bridge, 28, []) == closed_in_march(north_bridge, 1, 28)
+  expect in_millbrook(north_bridge, each(29, Int.max_value()), []) is none
+}
+
+test "a window may cover the whole calendar" {
+  var meter = Meter(millbrook().town)
+  request = Request { id: "R", street: mill_bridge, days: 2, earliest: -719_162, latest: 2_932_896 }
+  last_days = Closure { street: mill_bridge, first: 2_932_895, last: 2_932_896 }
+  expect Openings(request, [last_days], 9999).cheapest(edit meter) == last_days
+}
+
+test "the cheapest dates are the model's" (small: SmallDocket) {
+  docket = small.docket()
+  var meter = Meter(docket.town), others = docket.closures_with([])
+  for request in docket.requests {
+    found = Openings(request, others, docket.weekly_detour_limit).cheapest(edit meter)
+    expect found == model.cheapest(docket.town, Int(docket.weekly_detour_limit), others, request)
+    if found is some(closure) { others.push(closure) }
+  }
+}
+
+test "the starts that are skipped in a long window are never the best" {
+  town = millbrook().town
+  var meter = Meter(town), rng = random.new(1), with_gaps = 0
+  for _ in 0..100 {
+    others = List.filled_by(2, _ => {
+      first = rng.below(150)
+      Closure { street: rng.below(8), first, last: first + rng.below(120) }
+    })
+
+    days = rng.between(1, if rng.chance(0.5) { 12 } else { 60 })
+    request = Request { id: "R", street: rng.below(8), days, earliest: rng.below(7), latest: 220 }
+    limit = rng.below(12_000)
+    openings = Openings(request, others, limit)
+    expect openings.cheapest(edit meter) == model.cheapest(town, limit, others, request)
+    if openings.starts.size <= request.last_start() - request.earliest { with_gaps += 1 }
+  }
+
+  expect with_gaps > 80
+}
