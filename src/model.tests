@@ -104,3 +104,27 @@ pub fn cheapest(town: Town, limit: Int, others: [Closure], request: Request) -> 
   (_, _, first) = try choices.min()
   Closure { street: request.street, first, last: first + request.days - 1 }
 }
+
+// Whether the dates keep the first four rules in NOTES.md, in the weeks that a SmallDocket covers.
+pub fn keeps_rules(docket: Docket, dates: Dates) -> Bool {
+  issued = docket.issued.map(permit => permit.closure)
+  var closures = copy issued
+  for job, request in docket.requests {
+    closure = dates[job] else continue
+    days = List.filled_by(request.days, offset => closure.first + offset)
+    if closure.street != request.street or days.last() != closure.last { return false }
+    if not days.all(day => request.earliest <= day <= request.latest) { return false }
+    closures.push(closure)
+  }
+
+  for day in -3..60 {
+    if not detour(docket.town, closed_on(closures, day)).1.is_empty() { return false }
+  }
+
+  for monday in -3..60 by 7 {
+    allowed = max(Int(docket.weekly_detour_limit), week_meters(docket.town, issued, monday))
+    if week_meters(docket.town, closures, monday) > allowed { return false }
+  }
+
+  true
+}

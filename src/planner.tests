@@ -1,0 +1,71 @@
+import ./model
+import ./office { StreetMap, old_dates }
+import ./permits { Closure, Permit }
+import ./samples { SmallDocket, closed_in_march, march, millbrook }
+import ./samples { hill_road, mill_bridge, north_bridge, quarry_lane }
+
+fn planned(docket: Docket) -> Dates { plan(docket, old_dates(docket)).dates }
+fn placed_count(dates: Dates) -> Size { dates.count(granted => granted is not none) }
+
+test "Millbrook's bridges take turns, and its jobs share closures" {
+  expect planned(millbrook()) == [
+    closed_in_march(mill_bridge, 13, 17),
+    closed_in_march(north_bridge, 1, 4),
+    closed_in_march(mill_bridge, 15, 17),
+    closed_in_march(hill_road, 8, 10),
+    none,
+    none,
+  ]
+}
+
+test "every rule in the notes holds, by the model" (small: SmallDocket) {
+  docket = small.docket()
+  if not model.keeps_rules(docket, List.filled(docket.requests.size, none)) {
+    expect planned(docket) fails AlreadyCutOff { .. }
+    return
+  }
+
+  dates = planned(docket)
+  expect model.keeps_rules(docket, dates)
+
+  // No job that's left out would fit, and none that's placed has better dates.
+  for job, request in docket.requests {
+    var others = copy dates
+    others[job] = none
+    closures = docket.issued.map(permit => permit.closure) + others.filter_map(granted => granted)
+    expect dates[job]
+      == model.cheapest(docket.town, Int(docket.weekly_detour_limit), closures, request)
+  }
+
+  before = model.old_dates(docket)
+  if model.keeps_rules(docket, before) { expect placed_count(dates) >= placed_count(before) }
+}
+
+test "issued permits that cut off a neighborhood are reported, and not moved" {
+  var docket = millbrook()
+  docket.issued.push(Permit { id: "P-8", closure: closed_in_march(quarry_lane, 12, 20) })
+  expect planned(docket) fails AlreadyCutOff { day: march(12), neighborhoods: [2] }
+}
+
+test "dates that cut off a neighborhood are refused, whatever Python measures" {
+  // Paving closes the only way to the Orchards. The search and the check each measure twice.
+  docket = Docket { ..millbrook(), issued: [], requests: [millbrook().requests[5]] }
+  for _ in 0..4 { StreetMap.detours.answer_next([0, 0, 0]) }
+  expect plan(docket, [none]) fails FailedCheck {}
+}
+
+test "the last check lets a week reach the limit, or stay where the issued permits put it" {
+  var docket = millbrook(), dates = List<Closure?>.filled(6, none)
+  dates[0] = closed_in_march(mill_bridge, 1, 5)
+  dates[3] = closed_in_march(hill_road, 8, 10)
+  docket.weekly_detour_limit = 4000
+  expect keeps_weekly_limit(docket, dates)
+  docket.weekly_detour_limit = 3999
+  expect not keeps_weekly_limit(docket, dates)
+
+  dates[0] = none
+  docket.weekly_detour_limit = 0
+  expect keeps_weekly_limit(docket, dates)
+  dates[3] = closed_in_march(hill_road, 11, 13)
+  expect not keeps_weekly_limit(docket, dates)
+}
