@@ -2,9 +2,16 @@
 //
 // Proposes dates for the pending street work in FILE, and compares them with the old module's.
 import cli
+import glue
 import io
 import system
+import ./calendar
 import ./input
+import ./office
+import ./permits { Docket }
+import ./planner
+import ./report
+import ./routes
 
 // Proposes dates for street work, so that the closures can coexist.
 data Options {
@@ -15,13 +22,45 @@ Options is cli.Cli { file as "FILE" }
 
 data Failure { exit_code: u8, message: Text }
 
+fn compare_versions(docket: Docket) -> Text {
+  old_dates = office.old_dates(docket)
+  report.report(planner.plan(docket, old_dates), old_dates)
+}
+
+fn explain(docket: Docket, cut: planner.AlreadyCutOff) -> Text {
+  names = report.neighborhood_names(docket, cut.neighborhoods)
+  if cut.day == routes.before_any_work {
+    return "there's no route to the hospital from {names}, even with every street open"
+  }
+
+  in_force = docket.issued.filter(permit => permit.closure.first <= cut.day <= permit.closure.last)
+  ids = in_force.map(permit => permit.id).join(", ")
+  "on {calendar.date_text(cut.day)}, the issued permits ({ids}) already cut off {names}"
+}
+
 fn run(options: Options) {
   source = io.reader_or_stdin(options.file.path()).read_all() catch e {
     fail Failure { exit_code: 2, message: "{e}" }
   }
 
   docket = input.read_docket(source) catch e { fail Failure { exit_code: 2, message: e.message } }
-  Console.print("{docket.issued.size} issued, {docket.requests.size} pending")
+  text = compare_versions(docket) catch e {
+    fail match e {
+      planner.AlreadyCutOff(cut) => Failure { exit_code: 1, message: explain(docket, cut) }
+      planner.FailedCheck(_) => Failure {
+        exit_code: 3,
+        message: "the dates that were found break a rule, so they aren't shown",
+      }
+      glue.LibraryError(error) => Failure {
+        exit_code: 3,
+        message: "the old Python module failed: {error.message}",
+      }
+    }
+  }
+
+  io.write_stdout(text) catch e {
+    fail Failure { exit_code: 3, message: "the output is incomplete: {e}" }
+  }
 }
 
 fn main() -> u8 {

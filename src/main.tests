@@ -1,7 +1,9 @@
 // These tests run the real main on a simulated machine.
 import server/scenarios { CommandResult, run_command }
+import ./office { StreetMap }
 
 const millbrook: [u8] = embed "../examples/millbrook.json"
+const millbrook_report: Str = embed "../examples/millbrook.txt"
 
 fn with_tool(scene: fn()) {
   scenarios.run(main, autostart: false, files: [("millbrook.json", millbrook)], scene)
@@ -9,7 +11,7 @@ fn with_tool(scene: fn()) {
 
 test "the example is read from a file or from standard input" with scenarios {
   with_tool(() => {
-    expected = CommandResult { stdout: "1 issued, 6 pending\n" }
+    expected = CommandResult { stdout: millbrook_report }
     expect run_command("millbrook.json") == expected
     expect run_command("-", input: millbrook) == expected
   })
@@ -25,5 +27,25 @@ test "input that can't be used exits with 2" with scenarios {
     expect run_command("-", input: millbrook.replace(`"junction": "Mill"`, `"junction": "Mil"`))
       == failure(2, `no junction is named "Mil"`)
     expect run_command("").exit_code == 2
+  })
+}
+
+test "a neighborhood that's already cut off exits with 1" with scenarios {
+  with_tool(() => {
+    dead_end = millbrook.replace(`"P-7", "street": "Hill Road"`, `"P-7", "street": "Orchard Close"`)
+    expect run_command("-", input: dead_end)
+      == failure(1, "on 2027-03-08, the issued permits (P-7) already cut off Orchards")
+
+    island = millbrook.replace(`"from": "Summit"`, `"from": "Island"`)
+    expect run_command("-", input: island)
+      == failure(1, "there's no route to the hospital from Orchards, even with every street open")
+  })
+}
+
+test "a wrong answer from Python exits with 3, and prints no dates" with scenarios {
+  StreetMap.detours.answer_next([])
+  with_tool(() => {
+    expect run_command("millbrook.json")
+      == failure(3, "the old Python module failed: it didn't give one detour for each neighborhood")
   })
 }

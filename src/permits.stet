@@ -5,6 +5,10 @@ import ./town { Town }
 // A street that's closed from the first day to the last, including both.
 pub data Closure { street: Size, first: Day, last: Day } where first <= last
 
+pub fn Closure.is_shared_with(self, other: Closure) -> Bool {
+  @street == other.street and @first <= other.last and other.first <= @last
+}
+
 pub fn Closure.shares_a_week_with(self, other: Closure) -> Bool {
   monday_of(@first) <= other.last and monday_of(other.first) <= @last
 }

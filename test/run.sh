@@ -3,7 +3,8 @@
 set -eu
 examples=$(dirname "$0")/../examples
 
-test "$("$PROGRAM" "$examples/millbrook.json")" = '1 issued, 6 pending'
+"$PROGRAM" "$examples/millbrook.json" > out
+diff "$examples/millbrook.txt" out
 
 code=0
 "$PROGRAM" missing.json 2> err || code=$?

@@ -1,0 +1,28 @@
+Proposed dates:
+Job       Street        First day   Last day    Shares with
+deck      Mill Bridge   2027-03-13  2027-03-17  gas
+railings  North Bridge  2027-03-01  2027-03-04
+gas       Mill Bridge   2027-03-15  2027-03-17  deck
+fiber     Hill Road     2027-03-08  2027-03-10  P-7
+
+Issued permits, unchanged:
+Permit  Street     First day   Last day
+P-7     Hill Road  2027-03-08  2027-03-12
+
+Weekly detours in meters, with a limit of 6000:
+Week of     Issued only  New version         Old version
+2027-03-01            0            0  cuts off Riverside
+2027-03-08         2500         4100   cuts off Orchards
+2027-03-15            0         2400                2400
+
+Placed only by the new version:
+Job    Street     First day   Last day
+fiber  Hill Road  2027-03-08  2027-03-10
+
+Placed only by the old version:
+Job     Street       First day   Last day
+drains  Quarry Lane  2027-03-08  2027-03-11
+
+Placed by neither:
+Job     Street
+paving  Orchard Close

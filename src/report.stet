@@ -1,0 +1,126 @@
+// The text that the command prints. Names only appear in tables, which replace control characters.
+import unicode
+import ./calendar { date_text }
+import ./detours { Detour, Meter, weeks_of }
+import ./permits { Closure, Dates, Docket }
+import ./schedule { Schedule }
+import ./timeline { Timeline }
+
+type Row = List<Text>
+
+pub fn report(schedule: Schedule, old_dates: Dates) -> Text {
+  [
+    proposed_dates(schedule),
+    issued_permits(schedule.docket),
+    weekly_detours(schedule, old_dates),
+    placed_only_by_new(schedule, old_dates),
+    placed_only_by_old(schedule, old_dates),
+    placed_by_neither(schedule, old_dates),
+  ].join("\n")
+}
+
+fn section(title: Str, headings: Row, rows: List<Row>, alignments: [unicode.Align] = []) -> Text {
+  if rows.is_empty() { return "{title}: none\n" }
+  "{title}:\n{unicode.format_table([headings] + rows, alignments)}"
+}
+
+fn closure_row(docket: Docket, id: Str, closure: Closure) -> Row {
+  [id, docket.town.streets[closure.street].name, date_text(closure.first), date_text(closure.last)]
+}
+
+// The permits and the other jobs that have the same street closed on one of this job's days.
+fn sharers(schedule: Schedule, job: Size, closure: Closure) -> List<Text> {
+  sharing = schedule.docket.issued.filter(permit => permit.closure.is_shared_with(closure))
+  var ids = sharing.map(permit => permit.id)
+  for other, request in schedule.docket.requests {
+    if other != job and schedule.dates[other] is some(theirs) and theirs.is_shared_with(closure) {
+      ids.push(request.id)
+    }
+  }
+
+  ids
+}
+
+fn proposed_dates(schedule: Schedule) -> Text {
+  var rows = List<Row>()
+  for job, request in schedule.docket.requests {
+    closure = schedule.dates[job] else continue
+    var row = closure_row(schedule.docket, request.id, closure)
+    row.push(sharers(schedule, job, closure).join(", "))
+    rows.push(row)
+  }
+
+  section("Proposed dates", ["Job", "Street", "First day", "Last day", "Shares with"], rows)
+}
+
+fn issued_permits(docket: Docket) -> Text {
+  rows = docket.issued.map(permit => closure_row(docket, permit.id, permit.closure))
+  section("Issued permits, unchanged", ["Permit", "Street", "First day", "Last day"], rows)
+}
+
+pub fn neighborhood_names(docket: Docket, neighborhoods: [Size]) -> Text {
+  neighborhoods.sorted().map(position => docket.town.neighborhoods[position].name).join(", ")
+}
+
+fn detour_text(docket: Docket, detour: Detour) -> Text {
+  if not detour.cut_off.is_empty() {
+    return "cuts off {neighborhood_names(docket, detour.cut_off)}"
+  }
+
+  if detour.meters > docket.weekly_detour_limit {
+    "(over) {detour.meters}"
+  } else {
+    "{detour.meters}"
+  }
+}
+
+fn weekly_detours(schedule: Schedule, old_dates: Dates) -> Text {
+  docket = schedule.docket
+  versions = [Dates(), schedule.dates, old_dates].map(dates => docket.closures_with(dates))
+  timelines = versions.map(closures => Timeline(closures))
+  var meter = Meter(docket.town), rows = List<Row>()
+  for monday in weeks_of(versions.flat_map(closures => closures)) {
+    totals = timelines.map(timeline => detour_text(docket, meter.weekly(timeline, monday)))
+    rows.push([date_text(monday)] + totals)
+  }
+
+  section(
+    "Weekly detours in meters, with a limit of {docket.weekly_detour_limit}",
+    ["Week of", "Issued only", "New version", "Old version"],
+    rows,
+    [:left, :right, :right, :right],
+  )
+}
+
+fn placed_only_by_new(schedule: Schedule, old_dates: Dates) -> Text {
+  var rows = List<Row>()
+  for job, request in schedule.docket.requests {
+    if schedule.dates[job] is some(closure) and old_dates[job] is none {
+      rows.push(closure_row(schedule.docket, request.id, closure))
+    }
+  }
+
+  section("Placed only by the new version", ["Job", "Street", "First day", "Last day"], rows)
+}
+
+fn placed_only_by_old(schedule: Schedule, old_dates: Dates) -> Text {
+  var rows = List<Row>()
+  for job, request in schedule.docket.requests {
+    if schedule.dates[job] is none and old_dates[job] is some(closure) {
+      rows.push(closure_row(schedule.docket, request.id, closure))
+    }
+  }
+
+  section("Placed only by the old version", ["Job", "Street", "First day", "Last day"], rows)
+}
+
+fn placed_by_neither(schedule: Schedule, old_dates: Dates) -> Text {
+  var rows = List<Row>()
+  for job, request in schedule.docket.requests {
+    if schedule.dates[job] is none and old_dates[job] is none {
+      rows.push([request.id, schedule.docket.town.streets[request.street].name])
+    }
+  }
+
+  section("Placed by neither", ["Job", "Street"], rows)
+}
