@@ -20,9 +20,9 @@ Job    Street     First day   Last day
 fiber  Hill Road  2027-03-08  2027-03-10
 
 Placed only by the old version:
-Job     Street       First day   Last day
-drains  Quarry Lane  2027-03-08  2027-03-11
+Job     Street       First day   Last day    Why not now
+drains  Quarry Lane  2027-03-08  2027-03-11  any dates cut off a neighborhood, along with other closures
 
 Placed by neither:
-Job     Street
-paving  Orchard Close
+Job     Street         Why not
+paving  Orchard Close  closing this street alone cuts off a neighborhood

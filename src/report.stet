@@ -3,19 +3,21 @@ import unicode
 import ./calendar { date_text }
 import ./detours { Detour, Meter, weeks_of }
 import ./permits { Closure, Dates, Docket }
+import ./refusals { refusal }
 import ./schedule { Schedule }
 import ./timeline { Timeline }
 
 type Row = List<Text>
 
 pub fn report(schedule: Schedule, old_dates: Dates) -> Text {
+  var meter = Meter(schedule.docket.town)
   [
     proposed_dates(schedule),
     issued_permits(schedule.docket),
-    weekly_detours(schedule, old_dates),
+    weekly_detours(schedule, old_dates, edit meter),
     placed_only_by_new(schedule, old_dates),
-    placed_only_by_old(schedule, old_dates),
-    placed_by_neither(schedule, old_dates),
+    placed_only_by_old(schedule, old_dates, edit meter),
+    placed_by_neither(schedule, old_dates, edit meter),
   ].join("\n")
 }
 
@@ -74,11 +76,11 @@ fn detour_text(docket: Docket, detour: Detour) -> Text {
   }
 }
 
-fn weekly_detours(schedule: Schedule, old_dates: Dates) -> Text {
+fn weekly_detours(schedule: Schedule, old_dates: Dates, edit meter: Meter) -> Text {
   docket = schedule.docket
   versions = [Dates(), schedule.dates, old_dates].map(dates => docket.closures_with(dates))
   timelines = versions.map(closures => Timeline(closures))
-  var meter = Meter(docket.town), rows = List<Row>()
+  var rows = List<Row>()
   for monday in weeks_of(versions.flat_map(closures => closures)) {
     totals = timelines.map(timeline => detour_text(docket, meter.weekly(timeline, monday)))
     rows.push([date_text(monday)] + totals)
@@ -103,24 +105,28 @@ fn placed_only_by_new(schedule: Schedule, old_dates: Dates) -> Text {
   section("Placed only by the new version", ["Job", "Street", "First day", "Last day"], rows)
 }
 
-fn placed_only_by_old(schedule: Schedule, old_dates: Dates) -> Text {
+fn placed_only_by_old(schedule: Schedule, old_dates: Dates, edit meter: Meter) -> Text {
   var rows = List<Row>()
   for job, request in schedule.docket.requests {
     if schedule.dates[job] is none and old_dates[job] is some(closure) {
-      rows.push(closure_row(schedule.docket, request.id, closure))
+      var row = closure_row(schedule.docket, request.id, closure)
+      row.push(refusal(schedule, job, edit meter).text)
+      rows.push(row)
     }
   }
 
-  section("Placed only by the old version", ["Job", "Street", "First day", "Last day"], rows)
+  headings: Row = ["Job", "Street", "First day", "Last day", "Why not now"]
+  section("Placed only by the old version", headings, rows)
 }
 
-fn placed_by_neither(schedule: Schedule, old_dates: Dates) -> Text {
+fn placed_by_neither(schedule: Schedule, old_dates: Dates, edit meter: Meter) -> Text {
   var rows = List<Row>()
   for job, request in schedule.docket.requests {
     if schedule.dates[job] is none and old_dates[job] is none {
-      rows.push([request.id, schedule.docket.town.streets[request.street].name])
+      street = schedule.docket.town.streets[request.street]
+      rows.push([request.id, street.name, refusal(schedule, job, edit meter).text])
     }
   }
 
-  section("Placed by neither", ["Job", "Street"], rows)
+  section("Placed by neither", ["Job", "Street", "Why not"], rows)
 }
