@@ -1,4 +1,4 @@
-// closures FILE
+// closures [--rounds N] FILE
 //
 // Proposes dates for the pending street work in FILE, and compares them with the old module's.
 import cli
@@ -15,16 +15,17 @@ import ./routes
 
 // Proposes dates for street work, so that the closures can coexist.
 data Options {
-  file: cli.FileOrDash,  // the streets, issued permits and requests, in JSON
+  file: cli.FileOrDash,                   // the streets, issued permits and requests, in JSON
+  rounds: Size = planner.default_rounds,  // how many rearrangements to try
 }
 
-Options is cli.Cli { file as "FILE" }
+Options is cli.Cli { file as "FILE", rounds as "--rounds N" }
 
 data Failure { exit_code: u8, message: Text }
 
-fn compare_versions(docket: Docket) -> Text {
+fn compare_versions(docket: Docket, rounds: Size) -> Text {
   old_dates = office.old_dates(docket)
-  report.report(planner.plan(docket, old_dates), old_dates)
+  report.report(planner.plan(docket, old_dates, rounds), old_dates)
 }
 
 fn explain(docket: Docket, cut: planner.AlreadyCutOff) -> Text {
@@ -44,7 +45,7 @@ fn run(options: Options) {
   }
 
   docket = input.read_docket(source) catch e { fail Failure { exit_code: 2, message: e.message } }
-  text = compare_versions(docket) catch e {
+  text = compare_versions(docket, options.rounds) catch e {
     fail match e {
       planner.AlreadyCutOff(cut) => Failure { exit_code: 1, message: explain(docket, cut) }
       planner.FailedCheck(_) => Failure {

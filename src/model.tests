@@ -128,3 +128,24 @@ pub fn keeps_rules(docket: Docket, dates: Dates) -> Bool {
 
   true
 }
+
+// Tries every combination of dates. Returns the fewest requests that have to be left out, which
+// ones those are if earlier applicants come first, and the least detour that the rest can add.
+pub fn optimum(
+  town: Town,
+  limit: Int,
+  others: [Closure],
+  requests: [Request],
+) -> (Int, List<Bool>, Int) {
+  request = requests.first() else return (0, [], 0)
+  skipping = optimum(town, limit, others, requests[1..])
+  var best = (skipping.0 + 1, [true] + skipping.1, skipping.2)
+  for first in request.earliest..request.latest - request.days + 2 {
+    closure = Closure { street: request.street, first, last: first + request.days - 1 }
+    meters = added_meters(town, limit, others, closure) else continue
+    rest = optimum(town, limit, others + [closure], requests[1..])
+    best = min(best, (rest.0, [false] + rest.1, meters + rest.2))
+  }
+
+  best
+}

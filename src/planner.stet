@@ -12,7 +12,9 @@ pub data AlreadyCutOff { day: Int, neighborhoods: List<Size> }
 // The search's dates break a rule, so either it or the Python has a bug.
 pub data FailedCheck {}
 
-pub fn plan(docket: Docket, old_dates: Dates) -> Schedule {
+pub const default_rounds = 500
+
+pub fn plan(docket: Docket, old_dates: Dates, rounds: Size = default_rounds) -> Schedule {
   claim if succeeds { result.docket == docket }
 
   issued = docket.closures_with([])
@@ -20,7 +22,7 @@ pub fn plan(docket: Docket, old_dates: Dates) -> Schedule {
     fail AlreadyCutOff { day, neighborhoods: routes.cut_off_on(docket.town, issued, day) }
   }
 
-  dates = search.find_dates(docket, old_dates)
+  dates = search.find_dates(docket, old_dates, rounds)
   if not keeps_weekly_limit(docket, dates) { fail FailedCheck {} }
   Schedule.checked(docket, dates) else fail FailedCheck {}
 }

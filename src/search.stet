@@ -1,5 +1,6 @@
 // Looks for good dates for all the requests together. Nothing here is trusted: planner.stet checks
 // the answer.
+import random
 import ./calendar
 import ./detours { Meter }
 import ./openings { Openings }
@@ -17,7 +18,12 @@ data Score {
 
 Score is Ordered
 
-type Search { docket: read Docket, meter: Meter, dates: Dates }
+type Search {
+  docket: read Docket,
+  meter: Meter,
+  dates: Dates,
+  rng: random.Rng = random.new(1),  // The seed is fixed, so a docket always gets the same dates.
+}
 
 fn Search.score(edit self) -> Score {
   closures = @docket.closures_with(@dates)
@@ -66,8 +72,87 @@ fn Search.settle(edit self) {
   }
 }
 
+fn Search.jobs_where(self, is_wanted: fn(Size) -> Bool) -> List<Size> {
+  var jobs = List<Size>()
+  for job in 0..@dates.size {
+    if is_wanted(job) { jobs.push(job) }
+  }
+
+  jobs
+}
+
+// Gives a job these dates. Other jobs in those weeks keep theirs if they still fit, and the rest
+// are returned.
+fn Search.push_in(edit self, job: Size, closure: Closure) -> List<Size> {
+  @dates[job] = none
+  @try_dates(job, closure)
+  if @dates[job] is not none { return [] }
+
+  var lifted = List<(Size, Closure)>()
+  for other in 0..@dates.size {
+    if @dates[other] is some(theirs) and theirs.shares_a_week_with(closure) {
+      lifted.push((other, theirs))
+      @dates[other] = none
+    }
+  }
+
+  @try_dates(job, closure)
+  @rng.shuffle(edit lifted)
+  for (other, theirs) in lifted { @try_dates(other, theirs) }
+  lifted.map(((other, _)) => other).filter(other => @dates[other] is none)
+}
+
+// A few jobs that might gain from this one's move: some on its street, and some on any other.
+fn Search.neighbors(edit self, job: Size) -> List<Size> {
+  requests = @docket.requests
+  window = requests[job].window()
+  nearby =
+    @jobs_where(other => other != job and requests[other].window().shares_a_week_with(window))
+  on_its_street = nearby.filter(other => requests[other].street == window.street)
+  @rng.sample(on_its_street, 3) + @rng.sample(nearby, 2)
+}
+
+// Makes a change that `settle` can't, as it takes several moves that only pay off together. One job
+// is pushed in at random dates, and those around it choose again. The result may be worse.
+fn Search.shake(edit self, job: Size) {
+  request = @docket.requests[job]
+  start = @rng.between(request.earliest, Int(request.last_start()))
+  var movers = @push_in(job, request.closure_from(start))
+  for other in @neighbors(job) { _ = movers.push_unique(other) }
+
+  @rng.shuffle(edit movers)
+  for other in movers { @dates[other] = none }
+  for other in movers + [job] { @move_to_cheapest(other) }
+}
+
+// Whether the job would fit if it were the only request.
+fn Search.is_possible(edit self, job: Size) -> Bool {
+  alone = Openings(@docket.requests[job], @docket.closures_with([]), @docket.weekly_detour_limit)
+  alone.cheapest(edit @meter) is not none
+}
+
+fn Search.improve(edit self, rounds: Size) {
+  var possible = List<Size>()
+  for job in 0..@dates.size {
+    if @is_possible(job) { possible.push(job) }
+  }
+
+  var best = @score()
+  for round in 0..rounds {
+    // Every other round goes to a job that's left out, since those matter most.
+    left_out = possible.filter(job => @dates[job] is none)
+    pool = if round % 2 == 0 and not left_out.is_empty() { left_out } else { possible }
+    job = @rng.choice(pool) else return
+
+    saved = @dates
+    @shake(job)
+    score = @score()
+    if score <= best { best = score } else { @dates = saved }
+  }
+}
+
 // Starts from as many of the old module's dates as keep the rules, and only ever improves on them.
-pub fn find_dates(docket: Docket, old_dates: Dates) -> Dates {
+pub fn find_dates(docket: Docket, old_dates: Dates, rounds: Size) -> Dates {
   var search = Search {
     docket,
     meter: Meter(docket.town),
@@ -78,6 +163,8 @@ pub fn find_dates(docket: Docket, old_dates: Dates) -> Dates {
     if granted is some(closure) { search.try_dates(job, closure) }
   }
 
+  search.settle()
+  search.improve(rounds)
   search.settle()
   search.dates
 }

@@ -1,0 +1,54 @@
+import ./model
+import ./office { old_dates }
+import ./permits { Request }
+import ./planner { default_rounds }
+import ./samples { closed_in_march, march, mill_bridge, millbrook, north_bridge }
+
+fn in_march(street: Size, days: Int, earliest: Int, latest: Int) -> Request {
+  Request { id: "R", street, days, earliest: march(earliest), latest: march(latest) }
+}
+
+fn found(requests: List<Request>, rounds: Size = 100) -> Dates {
+  docket = Docket { ..millbrook(), issued: [], requests }
+  find_dates(docket, old_dates(docket), rounds)
+}
+
+test "a flexible job makes way for a later applicant who has no choice" {
+  requests: List<Request> = [in_march(mill_bridge, 5, 1, 14), in_march(north_bridge, 4, 1, 4)]
+  expect found(requests, rounds: 0) == [closed_in_march(mill_bridge, 1, 5), none]
+  expect found(requests)
+    == [closed_in_march(mill_bridge, 5, 9), closed_in_march(north_bridge, 1, 4)]
+}
+
+test "if only one of two jobs can go ahead, it's the earlier applicant's" {
+  mill = in_march(mill_bridge, 5, 1, 5)
+  north = in_march(north_bridge, 5, 1, 5)
+  expect found([mill, north]) == [closed_in_march(mill_bridge, 1, 5), none]
+  expect found([north, mill]) == [closed_in_march(north_bridge, 1, 5), none]
+}
+
+test "two jobs go ahead in place of one" {
+  north = in_march(north_bridge, 5, 1, 5)
+  shared = closed_in_march(north_bridge, 1, 5)
+  expect found([in_march(mill_bridge, 5, 1, 5), north, north]) == [none, shared, shared]
+}
+
+test "crowded dockets get the best dates that any combination gives" {
+  set_time_limit(120s)
+  town = millbrook().town
+  var rng = random.new(2)
+  for _ in 0..200 {
+    requests = List.filled_by(5, _ => {
+      (days, earliest) = (rng.between(1, 5), rng.between(1, 8))
+      in_march(rng.below(8), days, earliest, earliest + days - 1 + rng.below(5))
+    })
+
+    limit = rng.between(2000, 9000)
+    docket = Docket { town, weekly_detour_limit: u64(limit), issued: [], requests }
+    dates = find_dates(docket, old_dates(docket), default_rounds)
+    closures = dates.filter_map(granted => granted)
+    meters = [1, 8, 15].sum(monday => model.week_meters(town, closures, march(monday)))
+    expect (dates.size - closures.size, dates.map(granted => granted is none), meters)
+      == model.optimum(town, limit, [], requests)
+  }
+}
