@@ -10,10 +10,10 @@ Permit  Street     First day   Last day
 P-7     Hill Road  2027-03-08  2027-03-12
 
 Weekly detours in meters, with a limit of 6000:
-Week of     Issued only  New version         Old version
-2027-03-01            0            0  cuts off Riverside
-2027-03-08         2500         4100   cuts off Orchards
-2027-03-15            0         2400                2400
+Week of     Issued only  New version  Old version  Old version cuts off
+2027-03-01            0            0     no route  Riverside
+2027-03-08         2500         4100     no route  Orchards
+2027-03-15            0         2400         2400
 
 Placed only by the new version:
 Job    Street     First day   Last day

@@ -65,10 +65,7 @@ pub fn neighborhood_names(docket: Docket, neighborhoods: [Size]) -> Text {
 }
 
 fn detour_text(docket: Docket, detour: Detour) -> Text {
-  if not detour.cut_off.is_empty() {
-    return "cuts off {neighborhood_names(docket, detour.cut_off)}"
-  }
-
+  if not detour.cut_off.is_empty() { return "no route" }
   if detour.meters > docket.weekly_detour_limit {
     "(over) {detour.meters}"
   } else {
@@ -82,13 +79,15 @@ fn weekly_detours(schedule: Schedule, old_dates: Dates, edit meter: Meter) -> Te
   timelines = versions.map(closures => Timeline(closures))
   var rows = List<Row>()
   for monday in weeks_of(versions.flat_map(closures => closures)) {
-    totals = timelines.map(timeline => detour_text(docket, meter.weekly(timeline, monday)))
-    rows.push([date_text(monday)] + totals)
+    totals = timelines.map(timeline => meter.weekly(timeline, monday))
+    var row: Row = [date_text(monday)] + totals.map(total => detour_text(docket, total))
+    row.push(neighborhood_names(docket, totals[2].cut_off))
+    rows.push(row)
   }
 
   section(
     "Weekly detours in meters, with a limit of {docket.weekly_detour_limit}",
-    ["Week of", "Issued only", "New version", "Old version"],
+    ["Week of", "Issued only", "New version", "Old version", "Old version cuts off"],
     rows,
     [:left, :right, :right, :right],
   )
