@@ -72,6 +72,10 @@ pub fn Openings.added_meters(self, edit meter: Meter, start: Day) -> i128? {
   total
 }
 
+pub fn Openings.has_any(self, edit meter: Meter) -> Bool {
+  @starts.any(start => @added_meters(edit meter, start) is not none)
+}
+
 // The job's days on which no other job has its street closed anyway.
 fn Openings.unshared_days(self, start: Day) -> Int {
   var unshared = 0

@@ -18,5 +18,5 @@ pub fn refusal(schedule: Schedule, job: Size, edit meter: Meter) -> Refusal {
   if not meter.daily([request.street]).cut_off.is_empty() { return :only_route }
 
   unlimited = Openings(request, schedule.docket.closures_with(schedule.dates), i128.max_value())
-  if unlimited.cheapest(edit meter) is none { :cuts_off_together } else { :over_limit }
+  if unlimited.has_any(edit meter) { :over_limit } else { :cuts_off_together }
 }

@@ -128,7 +128,7 @@ fn Search.shake(edit self, job: Size) {
 // Whether the job would fit if it were the only request.
 fn Search.is_possible(edit self, job: Size) -> Bool {
   alone = Openings(@docket.requests[job], @docket.closures_with([]), @docket.weekly_detour_limit)
-  alone.cheapest(edit @meter) is not none
+  alone.has_any(edit @meter)
 }
 
 fn Search.improve(edit self, rounds: Size) {
