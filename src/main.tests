@@ -49,3 +49,16 @@ test "a wrong answer from Python exits with 3, and prints no dates" with scenari
       == failure(3, "the old Python module failed: it didn't give one detour for each neighborhood")
   })
 }
+
+test "--rounds sets how hard the search tries" with scenarios {
+  // The deck has to make way for the railings, which takes a rearrangement.
+  tight = millbrook
+    .replace(`"days": 4, "earliest": "2027-03-01"`, `"days": 7, "earliest": "2027-03-01"`)
+    .replace(`"street": "Mill Bridge", "days": 3`, `"street": "High Street", "days": 3`)
+  with_tool(() => {
+    placed = "railings  North Bridge  2027-03-01  2027-03-07\n"
+    expect run_command("-", input: tight).stdout.contains(placed)
+    expect not run_command("--rounds 0 -", input: tight).stdout.contains(placed)
+    expect run_command("--rounds -1 -", input: tight).exit_code == 2
+  })
+}
