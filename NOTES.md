@@ -21,3 +21,16 @@
 4. New jobs never take a week's detours over the limit, or add to a week that's already over it.
 5. A job isn't turned down if there are dates on which it fits beside the rest.
 6. If the old module's dates keep rules 1 to 4, at least as many jobs are placed as it placed.
+
+## Other rules
+- Days are calendar days, so a job runs through weekends and holidays.
+- Today's date plays no part. A window that has begun may get dates in the past, so whoever writes
+  the input moves `earliest` forward.
+- Any number of jobs may share a street's closure, with each other or with an issued permit. They may
+  overlap only in part, and a shared day's detour counts once.
+- A job that's longer than its window is turned down, and the rest are still scheduled.
+- Names are compared exactly. Streets and neighborhoods each need their own names, and no two permits
+  or requests may have the same id. A junction exists if a street ends there.
+- Dates run from the year 1 to 9999, and a street is from 1 to 4,294,967,295 meters long.
+- The weekly table lists each week in which either version has something closed.
+- The same input and `--rounds` always give the same dates.
