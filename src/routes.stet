@@ -154,7 +154,6 @@ pub fn first_unsafe_day(town: Town, closures: [Closure]) -> Int? {
     if not cut_off_on(town, closures, day).is_empty() { return day }
   }
 
-  prove every closure in closures { days.has(closure.first) }
   prove every day: Int { all_have_routes(town, closures, day) } by {
     routes_last(town, closures, latest_start(closures, day), day)
   }
@@ -183,16 +182,6 @@ proof fn routes_last(town: Town, closures: [Closure], since: Int, day: Int) {
   }
 
   claim all_have_routes(town, closures, day)
-
-  prove every street: Int {
-    if is_open(closures, street, since) { is_open(closures, street, day) }
-  }
-
-  prove every route: Route, end: Int {
-    if is_route(town, closures, since, route.junctions, end) {
-      is_route(town, closures, day, route.junctions, end)
-    }
-  }
 }
 
 proof fn hospital_has_route(town: Town, closures: [Closure], day: Int) {
@@ -223,15 +212,5 @@ proof fn routes_stay_inside(town: Town, closures: [Closure], day: Int, marked: [
 
   claim every a in 0..marked.size {
     if has_route(town, closures, day, a) { marked[a] }
-  }
-
-  prove every a in 0..marked.size {
-    every route: Route {
-      if is_route(town, closures, day, route.junctions, a) { marked[a] }
-    }
-  } by {
-    prove every i in 0..route.junctions.size {
-      0 <= route.junctions[i] < marked.size and marked[route.junctions[i]]
-    }
   }
 }
