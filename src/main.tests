@@ -50,6 +50,35 @@ test "a wrong answer from Python exits with 3, and prints no dates" with scenari
   })
 }
 
+// Millbrook, with no permits and only this request.
+fn with_only(request: Str) -> List<u8> {
+  concat([millbrook.cut_bytes(`"issued"`).0, `"issued": [], "requests": [`, request, "]}"])
+}
+
+const withheld = "the dates that were found break a rule, so they aren't shown"
+
+test "dates that exceed the weekly limit exit with 3, and aren't printed" with scenarios {
+  // The search measures twice, and is told that the job is free. It really costs 11,900 meters.
+  for _ in 0..2 { StreetMap.detours.answer_next([0, 0, 0]) }
+  input = with_only(`
+    {"id": "R", "street": "Hospital Road", "days": 7, "earliest": "2027-03-01", "latest": "2027-03-07"}
+    `)
+  with_tool(() => {
+    expect run_command("-", input: input) == failure(3, withheld)
+  })
+}
+
+test "dates that cut off a neighborhood exit with 3, and aren't printed" with scenarios {
+  // The search and the weekly check each measure twice, and are told that there's another way.
+  for _ in 0..4 { StreetMap.detours.answer_next([0, 0, 0]) }
+  input = with_only(`
+    {"id": "R", "street": "Orchard Close", "days": 1, "earliest": "2027-03-01", "latest": "2027-03-01"}
+    `)
+  with_tool(() => {
+    expect run_command("-", input: input) == failure(3, withheld)
+  })
+}
+
 test "--rounds sets how hard the search tries" with scenarios {
   // The deck has to make way for the railings, which takes a rearrangement.
   tight = millbrook

@@ -1,6 +1,6 @@
 import ./model
 import ./office { StreetMap, old_dates }
-import ./permits { Closure, Permit }
+import ./permits { Closure, Permit, Request }
 import ./samples { SmallDocket, closed_in_march, march, millbrook }
 import ./samples { hill_road, mill_bridge, north_bridge, quarry_lane }
 
@@ -52,6 +52,20 @@ test "dates that cut off a neighborhood are refused, whatever Python measures" {
   docket = Docket { ..millbrook(), issued: [], requests: [millbrook().requests[5]] }
   for _ in 0..4 { StreetMap.detours.answer_next([0, 0, 0]) }
   expect plan(docket, [none]) fails FailedCheck {}
+}
+
+test "dates that exceed the weekly limit are refused, whatever the search was told" {
+  // The deck costs 4,000 meters, all in one week. The search measures twice, and is told that it's
+  // free. The check then gets the true figures.
+  deck = Request { id: "deck", street: mill_bridge, days: 5, earliest: march(1), latest: march(5) }
+  limit: u64 = each(3999, 4000)
+  docket = Docket { ..millbrook(), weekly_detour_limit: limit, issued: [], requests: [deck] }
+  for _ in 0..2 { StreetMap.detours.answer_next([0, 0, 0]) }
+  if limit < 4000 {
+    expect plan(docket, [none]) fails FailedCheck {}
+  } else {
+    expect plan(docket, [none]).dates == [closed_in_march(mill_bridge, 1, 5)]
+  }
 }
 
 test "the last check lets a week reach the limit, or stay where the issued permits put it" {

@@ -10,3 +10,11 @@ code=0
 "$PROGRAM" missing.json 2> err || code=$?
 test "$code" = 2
 grep -qF 'no such file or folder' err
+
+# A report that couldn't be written mustn't pass for one that was.
+if [ -w /dev/full ]; then
+  code=0
+  "$PROGRAM" "$examples/millbrook.json" > /dev/full 2> err || code=$?
+  test "$code" = 3
+  grep -qF 'the output is incomplete' err
+fi
