@@ -63,6 +63,21 @@ test "a value that's out of range is refused where it stands" {
 
 test "a misspelled field isn't skipped" { expect complaint("issued", "isued").contains("isued") }
 
+test "a list that's null or given twice is refused" {
+  // Each of these would otherwise drop the permits, and their streets would count as open.
+  permits = `[{"id": "P", "street": "Elm", "first_day": "1970-01-02", "last_day": "1970-01-04"}]`
+  expect complaint(permits, "null").contains("issued")
+  expect complaint(permits, permits + `, "issued": []`).contains("issued")
+}
+
+test "every field is required" {
+  field = each("hospital", "weekly_detour_limit", "streets", "neighborhoods", "issued", "requests")
+  var fields = json.decode<Map<Text, json.RawJson>>(sample)
+  expect read_docket(json.encode(fields)) succeeds
+  _ = fields.swap_remove(field)
+  expect read_docket(json.encode(fields)) fails InvalidInput { .. }
+}
+
 test "damaged input is read or refused, and never panics" (position: u16, new_byte: u8?) {
   var source = copy sample.bytes
   index = Int(position) % source.size

@@ -42,6 +42,20 @@ test "a neighborhood that's already cut off exits with 1" with scenarios {
   })
 }
 
+test "the message for a cut-off names every permit that's in force on that day" with scenarios {
+  // P-7 closes Hill Road from the 8th to the 12th, and P-8 closes the other way on its last day.
+  permits = `
+    "issued": [
+    {"id": "ended", "street": "High Street", "first_day": "2027-03-01", "last_day": "2027-03-11"},
+    {"id": "later", "street": "Orchard Close", "first_day": "2027-03-13", "last_day": "2027-03-14"},
+    {"id": "P-8", "street": "Quarry Lane", "first_day": "2027-03-12", "last_day": "2027-03-20"},
+    `
+  with_tool(() => {
+    expect run_command("-", input: millbrook.replace(`"issued": [`, permits))
+      == failure(1, "on 2027-03-12, the issued permits (P-8, P-7) already cut off Orchards")
+  })
+}
+
 test "a wrong answer from Python exits with 3, and prints no dates" with scenarios {
   StreetMap.detours.answer_next([])
   with_tool(() => {

@@ -2,7 +2,7 @@ import ./calendar { first_day, last_day }
 import ./office
 import ./permits { Request }
 import ./planner
-import ./samples { mill_bridge, millbrook }
+import ./samples { hill_road, march, mill_bridge, millbrook }
 
 fn report_on(docket: Docket) -> Text {
   old_dates = office.old_dates(docket)
@@ -36,6 +36,18 @@ test "a week is marked only if it's over the limit" {
     .has("2027-03-08 (over) 2500 (over) 2500 (over) 2500")
   expect lines_of(Docket { ..millbrook(), requests: [], weekly_detour_limit: 2500 })
     .has("2027-03-08 2500 2500 2500")
+}
+
+test "a week is listed if only one version has something closed" {
+  // The old module starts the job at once, and the new one waits to share P-7's closure.
+  job = Request { id: "R", street: hill_road, days: 2, earliest: march(1), latest: march(28) }
+  expect lines_of(Docket { ..millbrook(), requests: [job] }).has("2027-03-01 0 0 1000")
+
+  // The old module turns down the second job, since the first holds the street on its first day.
+  first = Request { ..job, days: 1, latest: march(1) }
+  second = Request { ..job, id: "S", days: 2, earliest: march(7), latest: march(8) }
+  expect lines_of(Docket { ..millbrook(), issued: [], requests: [first, second] })
+    .has("2027-03-08 0 500 0")
 }
 
 test "the calendar's first and last days can be scheduled and printed" {
