@@ -1,5 +1,9 @@
 // These tests run the real main on a simulated machine.
+import random
 import server/scenarios { CommandResult, run_command }
+import ./drawn { docket_json, draw_docket }
+import ./model
+import ./model_report { expected_cut_off, expected_report, printed_dates }
 import ./office { StreetMap }
 
 const millbrook: [u8] = embed "../examples/millbrook.json"
@@ -104,4 +108,56 @@ test "--rounds sets how hard the search tries" with scenarios {
     expect not run_command("--rounds 0 -", input: tight).stdout.contains(placed)
     expect run_command("--rounds -1 -", input: tight).exit_code == 2
   })
+}
+
+// Runs the command on a docket, and judges all that it prints by the model. Returns that text.
+fn judged_output(docket: Docket, rounds: Int) -> Text {
+  outcome = run_command("--rounds {rounds} -", input: docket_json(docket))
+  if expected_cut_off(docket) is some(message) {
+    expect outcome == failure(1, message)
+    return outcome.stderr
+  }
+
+  dates = printed_dates(docket, outcome.stdout)
+  expect outcome == CommandResult { stdout: expected_report(docket, dates) }
+  model.expect_every_rule(docket, dates)
+  outcome.stdout
+}
+
+// A few rounds leave the search unfinished, and the rules have to hold all the same.
+type FewRounds = Int where 0 <= it <= 20
+
+test "all that's printed is the model's, on any drawn docket" (seed: Int, rounds: FewRounds)
+    with scenarios {
+  var rng = random.new(seed)
+  docket = draw_docket(edit rng)
+  with_tool(() => { _ = judged_output(docket, rounds) })
+}
+
+test "all that's printed is the model's, on dockets that reach each part of it" with scenarios {
+  set_time_limit(120s)
+  var rng = random.new(1), outputs = List<Text>()
+  with_tool(
+    () => for _ in 0..400 {
+      outputs.push(judged_output(draw_docket(edit rng), rounds: rng.below(5)))
+    }
+  )
+
+  for part in [
+    "even with every street open",
+    "already cut off",
+    "Proposed dates: none",
+    "Placed only by the new version:\n",
+    "Placed only by the old version:\n",
+    "(over)",
+    "  no route",
+    "longer than its window",
+    "this street alone",
+    "along with other closures",
+    "exceed the weekly limit",
+    "0001-01-01",
+    "9999-12-27",
+  ] {
+    expect outputs.count(output => output.contains(part)) >= 5
+  }
 }

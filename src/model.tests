@@ -1,4 +1,5 @@
 // The rules, worked out slowly and plainly. Nothing here calls the program's code or the Python.
+import time
 import ./permits { Closure, Dates, Docket, Request }
 import ./town { Town }
 
@@ -48,6 +49,23 @@ pub fn week_meters(town: Town, closures: [Closure], monday: Int) -> Int {
 }
 
 fn week_number(day: Int) -> Int { (day + 3).floor_div(7) }
+
+pub fn iso_date(day: Int) -> Text { time.Date.from_day_number(day).text() }
+
+pub fn days_of(closure: Closure) -> List<Int> {
+  List.filled_by(closure.last - closure.first + 1, offset => closure.first + offset)
+}
+
+// The Monday of each week in which one of the closures has a day, in order.
+pub fn mondays_of(closures: [Closure]) -> List<Int> {
+  days = closures.flat_map(closure => days_of(closure))
+  Set.of(days.map(day => week_number(day) * 7 - 3)).keys().sorted()
+}
+
+// The closures that stand if these dates are granted.
+pub fn standing(docket: Docket, dates: [Closure?]) -> List<Closure> {
+  docket.issued.map(permit => permit.closure) + dates.filter_map(granted => granted)
+}
 
 // Gives each request in turn the first start whose weeks have no other permit on its street.
 pub fn old_dates(docket: Docket) -> Dates {
@@ -105,7 +123,7 @@ pub fn cheapest(town: Town, limit: Int, others: [Closure], request: Request) -> 
   Closure { street: request.street, first, last: first + request.days - 1 }
 }
 
-// Whether the dates keep the first four rules in NOTES.md, in the weeks that a SmallDocket covers.
+// Whether the dates keep the first four rules in NOTES.md.
 pub fn keeps_rules(docket: Docket, dates: Dates) -> Bool {
   issued = docket.issued.map(permit => permit.closure)
   var closures = copy issued
@@ -117,16 +135,35 @@ pub fn keeps_rules(docket: Docket, dates: Dates) -> Bool {
     closures.push(closure)
   }
 
-  for day in -3..60 {
-    if not detour(docket.town, closed_on(closures, day)).1.is_empty() { return false }
-  }
+  if not detour(docket.town, []).1.is_empty() { return false }
+  for monday in mondays_of(closures) {
+    for day in monday..monday + 7 {
+      if not detour(docket.town, closed_on(closures, day)).1.is_empty() { return false }
+    }
 
-  for monday in -3..60 by 7 {
     allowed = max(Int(docket.weekly_detour_limit), week_meters(docket.town, issued, monday))
     if week_meters(docket.town, closures, monday) > allowed { return false }
   }
 
   true
+}
+
+fn placed_count(dates: Dates) -> Size { dates.count(granted => granted is not none) }
+
+// Fails the test unless the dates keep all six rules in NOTES.md.
+pub fn expect_every_rule(docket: Docket, dates: Dates) {
+  expect keeps_rules(docket, dates)
+
+  // No job that's left out would fit, and none that's placed has better dates.
+  for job, request in docket.requests {
+    var others = copy dates
+    others[job] = none
+    expect dates[job]
+      == cheapest(docket.town, Int(docket.weekly_detour_limit), standing(docket, others), request)
+  }
+
+  before = old_dates(docket)
+  if keeps_rules(docket, before) { expect placed_count(dates) >= placed_count(before) }
 }
 
 // Tries every combination of dates. Returns the fewest requests that have to be left out, which

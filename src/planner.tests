@@ -5,7 +5,6 @@ import ./samples { SmallDocket, closed_in_march, march, millbrook }
 import ./samples { hill_road, mill_bridge, north_bridge, quarry_lane }
 
 fn planned(docket: Docket) -> Dates { plan(docket, old_dates(docket)).dates }
-fn placed_count(dates: Dates) -> Size { dates.count(granted => granted is not none) }
 
 test "Millbrook's bridges take turns, and its jobs share closures" {
   expect planned(millbrook()) == [
@@ -25,20 +24,7 @@ test "every rule in the notes holds, by the model" (small: SmallDocket) {
     return
   }
 
-  dates = planned(docket)
-  expect model.keeps_rules(docket, dates)
-
-  // No job that's left out would fit, and none that's placed has better dates.
-  for job, request in docket.requests {
-    var others = copy dates
-    others[job] = none
-    closures = docket.issued.map(permit => permit.closure) + others.filter_map(granted => granted)
-    expect dates[job]
-      == model.cheapest(docket.town, Int(docket.weekly_detour_limit), closures, request)
-  }
-
-  before = model.old_dates(docket)
-  if model.keeps_rules(docket, before) { expect placed_count(dates) >= placed_count(before) }
+  model.expect_every_rule(docket, planned(docket))
 }
 
 test "issued permits that cut off a neighborhood are reported, and not moved" {

@@ -1,0 +1,110 @@
+// Random dockets for testing the whole command. They're crowded, so that most have jobs that share
+// a street or get in each other's way, and all their names differ, so that a mix-up shows.
+import json
+import random { Rng }
+import ./calendar { first_day, last_day }
+import ./model { iso_date }
+import ./permits { Closure, Docket, Permit, Request }
+import ./samples { march }
+import ./town { Neighborhood, Street, Town }
+
+// Names of different widths, in no particular order.
+fn draw_names(edit rng: Rng, prefix: Str, count: Size) -> List<Text> {
+  var names = List.filled_by(count, number => "{prefix}{number}{"x".repeat(rng.below(8))}")
+  rng.shuffle(edit names)
+  names
+}
+
+// A tree with a few more streets, which may be loops or run beside others. Now and then, the last
+// junction is joined only to itself.
+fn draw_town(edit rng: Rng) -> Town {
+  junction_count = rng.between(3, 5)
+  var ends = List.filled_by(junction_count - 1, junction => (junction + 1, rng.below(junction + 1)))
+  if rng.chance(0.15) {
+    ends[junction_count - 2] = (junction_count - 1, junction_count - 1)
+  }
+
+  ends.push((0, 1))
+  for _ in 0..rng.between(1, 3) {
+    ends.push((rng.below(junction_count), rng.below(junction_count)))
+  }
+
+  rng.shuffle(edit ends)
+  var streets = List<Street>()
+  for at, name in draw_names(edit rng, "Street ", ends.size) {
+    streets.push(Street { name, from: ends[at].0, to: ends[at].1, meters: u32(rng.between(1, 9)) })
+  }
+
+  neighborhood_count = if rng.chance(0.05) { 0 } else { rng.between(1, 4) }
+  neighborhoods = draw_names(edit rng, "N", neighborhood_count)
+    .map(name => Neighborhood { name, junction: rng.below(junction_count) })
+  Town { junction_count, hospital: rng.below(junction_count), streets, neighborhoods }
+}
+
+pub fn draw_docket(edit rng: Rng) -> Docket {
+  town = draw_town(edit rng)
+
+  // The weeks lie at either end of the calendar, around day 0, or over a leap day.
+  start = [first_day, -12, march(356), last_day - 27][rng.below(4)]
+  issued = draw_names(edit rng, "P", rng.below(4)).map(id => {
+    first = start + rng.below(20)
+    street = rng.below(town.streets.size)
+    Permit { id, closure: Closure { street, first, last: first + rng.below(9) } }
+  })
+
+  requests = draw_names(edit rng, "R", rng.below(9)).map(id => {
+    (days, earliest) = (rng.between(1, 9), start + rng.below(14))
+    latest = max(earliest, earliest + days - 1 + rng.between(-1, 6))
+    Request { id, street: rng.below(town.streets.size), days, earliest, latest }
+  })
+
+  Docket { town, weekly_detour_limit: u64(rng.below(40)), issued, requests }
+}
+
+fn json_object(fields: [(Str, Text)]) -> Text {
+  "\{{fields.map(((name, value)) => "{json.quote(name)}: {value}").join(", ")}}"
+}
+
+fn json_list(items: [Text]) -> Text { "[{items.join(", ")}]" }
+fn json_junction(junction: Size) -> Text { json.quote("J{junction}") }
+fn json_date(day: Int) -> Text { json.quote(iso_date(day)) }
+
+// The input file for a docket, written as README.md describes it.
+pub fn docket_json(docket: Docket) -> Text {
+  town = docket.town
+  streets = town.streets.map(street => json_object([
+    ("name", json.quote(street.name)),
+    ("from", json_junction(street.from)),
+    ("to", json_junction(street.to)),
+    ("meters", "{street.meters}"),
+  ]))
+
+  neighborhoods = town.neighborhoods.map(neighborhood => json_object([
+    ("name", json.quote(neighborhood.name)),
+    ("junction", json_junction(neighborhood.junction)),
+  ]))
+
+  issued = docket.issued.map(permit => json_object([
+    ("id", json.quote(permit.id)),
+    ("street", json.quote(town.streets[permit.closure.street].name)),
+    ("first_day", json_date(permit.closure.first)),
+    ("last_day", json_date(permit.closure.last)),
+  ]))
+
+  requests = docket.requests.map(request => json_object([
+    ("id", json.quote(request.id)),
+    ("street", json.quote(town.streets[request.street].name)),
+    ("days", "{request.days}"),
+    ("earliest", json_date(request.earliest)),
+    ("latest", json_date(request.latest)),
+  ]))
+
+  json_object([
+    ("hospital", json_junction(town.hospital)),
+    ("weekly_detour_limit", "{docket.weekly_detour_limit}"),
+    ("streets", json_list(streets)),
+    ("neighborhoods", json_list(neighborhoods)),
+    ("issued", json_list(issued)),
+    ("requests", json_list(requests)),
+  ])
+}

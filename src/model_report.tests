@@ -1,0 +1,169 @@
+// What the command should print, worked out a day at a time from the model.
+import time
+import ./model { closed_on, days_of, detour, iso_date, mondays_of, standing }
+import ./permits { Closure, Dates, Docket, Request }
+
+// The dates in a report's first table, as the office would read them. The search may miss the best
+// schedule, so the model can judge these but can't predict them.
+pub fn printed_dates(docket: Docket, report: Str) -> Dates {
+  rows = report.cut_text("\n\n").0
+    .lines()
+    .map(
+      line => line.split_text("  ")
+        .map(cell => copy cell.trim())
+        .filter(cell => not cell.is_empty())
+    )
+
+  docket.requests.map(request => rows.first_where(row => row[0] == request.id).map(row => Closure {
+    street: docket.town.streets.find_where(street => street.name == row[1]) else panic("no street"),
+    first: day_number(row[2]),
+    last: day_number(row[3]),
+  }))
+}
+
+fn day_number(text: Str) -> Int {
+  (time.Date.parse(text) else panic("not a date")).day_number()
+}
+
+fn names_of(docket: Docket, neighborhoods: [Size]) -> Text {
+  var names = List<Text>()
+  for position, neighborhood in docket.town.neighborhoods {
+    if neighborhoods.has(position) { names.push(neighborhood.name) }
+  }
+
+  names.join(", ")
+}
+
+fn cut_off_on(docket: Docket, closures: [Closure], day: Int) -> List<Size> {
+  detour(docket.town, closed_on(closures, day)).1
+}
+
+// The message for exit code 1, or none if the issued permits leave every neighborhood a route.
+pub fn expected_cut_off(docket: Docket) -> Text? {
+  islands = names_of(docket, detour(docket.town, []).1)
+  if not islands.is_empty() {
+    return "there's no route to the hospital from {islands}, even with every street open"
+  }
+
+  issued = standing(docket, [])
+  for day in issued.flat_map(closure => days_of(closure)).sorted() {
+    names = names_of(docket, cut_off_on(docket, issued, day))
+    if names.is_empty() { continue }
+    ids = docket.issued.filter(permit => days_of(permit.closure).has(day)).map(permit => permit.id)
+    return "on {iso_date(day)}, the issued permits ({ids.join(", ")}) already cut off {names}"
+  }
+
+  none
+}
+
+// Why a job that's left out can't go beside the closures that stand.
+fn reason(docket: Docket, closures: [Closure], request: Request) -> Text {
+  if request.latest - request.earliest + 1 < request.days { return "it's longer than its window" }
+  if not detour(docket.town, [request.street]).1.is_empty() {
+    return "closing this street alone cuts off a neighborhood"
+  }
+
+  if model.cheapest(docket.town, Int.max_value(), closures, request) is none {
+    "any dates cut off a neighborhood, along with other closures"
+  } else {
+    "any dates that keep the routes open exceed the weekly limit"
+  }
+}
+
+fn week_cut_off(docket: Docket, closures: [Closure], monday: Int) -> List<Size> {
+  List.filled_by(7, offset => monday + offset).flat_map(day => cut_off_on(docket, closures, day))
+}
+
+fn week_cell(docket: Docket, closures: [Closure], monday: Int) -> Text {
+  if not week_cut_off(docket, closures, monday).is_empty() { return "no route" }
+  meters = model.week_meters(docket.town, closures, monday)
+  if meters <= docket.weekly_detour_limit { "{meters}" } else { "(over) {meters}" }
+}
+
+// A table as it's built. Each line has a | between its cells.
+data Table { title: Text, lines: List<Text>, right_aligned: List<Int> = [] }
+
+fn Table.text(self) -> Text {
+  if @lines.size == 1 { return "{@title}: none\n" }
+  rows = @lines.map(line => line.split('|').map(cell => copy cell))
+  var text = "{@title}:\n"
+  for row in rows {
+    var line = ""
+    for column, cell in row {
+      width = rows.map(other => other[column].size).max() else 0
+      line.add(if @right_aligned.has(column) { cell.pad_start(width) } else { cell.pad_end(width) })
+      line.add("  ")
+    }
+
+    text.add("{line.trim_end()}\n")
+  }
+
+  text
+}
+
+fn weekly_table(docket: Docket, dates: Dates, old_dates: Dates) -> Table {
+  versions = [standing(docket, []), standing(docket, dates), standing(docket, old_dates)]
+  var lines: List<Text> = ["Week of|Issued only|New version|Old version|Old version cuts off"]
+  for monday in mondays_of(versions[1] + versions[2]) {
+    totals = versions.map(closures => week_cell(docket, closures, monday))
+    cut_off = names_of(docket, week_cut_off(docket, versions[2], monday))
+    lines.push("{iso_date(monday)}|{totals.join("|")}|{cut_off}")
+  }
+
+  title = "Weekly detours in meters, with a limit of {docket.weekly_detour_limit}"
+  Table { title, lines, right_aligned: [1, 2, 3] }
+}
+
+fn cells(docket: Docket, id: Str, closure: Closure) -> Text {
+  street = docket.town.streets[closure.street].name
+  "{id}|{street}|{iso_date(closure.first)}|{iso_date(closure.last)}"
+}
+
+fn sharers(docket: Docket, dates: Dates, id: Str, closure: Closure) -> Text {
+  var holders = docket.issued.map(permit => (permit.id, permit.closure))
+  for job, request in docket.requests {
+    if dates[job] is some(theirs) and request.id != id { holders.push((request.id, theirs)) }
+  }
+
+  holders
+    .filter(
+      ((_, theirs)) => days_of(closure).any(day => closed_on([theirs], day).has(closure.street))
+    )
+    .map(((holder, _)) => holder)
+    .join(", ")
+}
+
+// The whole report, given the dates that the search chose.
+pub fn expected_report(docket: Docket, dates: Dates) -> Text {
+  columns = "Street|First day|Last day"
+  var proposed = Table { title: "Proposed dates", lines: ["Job|{columns}|Shares with"] }
+  var issued = Table { title: "Issued permits, unchanged", lines: ["Permit|{columns}"] }
+  var only_new = Table { title: "Placed only by the new version", lines: ["Job|{columns}"] }
+  var only_old = Table {
+    title: "Placed only by the old version",
+    lines: ["Job|{columns}|Why not now"],
+  }
+
+  var neither = Table { title: "Placed by neither", lines: ["Job|Street|Why not"] }
+  for permit in docket.issued { issued.lines.push(cells(docket, permit.id, permit.closure)) }
+
+  old_dates = model.old_dates(docket)
+  for job, request in docket.requests {
+    if dates[job] is some(closure) {
+      line = cells(docket, request.id, closure)
+      proposed.lines.push("{line}|{sharers(docket, dates, request.id, closure)}")
+      if old_dates[job] is none { only_new.lines.push(line) }
+      continue
+    }
+
+    why = reason(docket, standing(docket, dates), request)
+    if old_dates[job] is some(closure) {
+      only_old.lines.push("{cells(docket, request.id, closure)}|{why}")
+    } else {
+      neither.lines.push("{request.id}|{docket.town.streets[request.street].name}|{why}")
+    }
+  }
+
+  weekly = weekly_table(docket, dates, old_dates)
+  [proposed, issued, weekly, only_new, only_old, neither].map(each => each.text()).join("\n")
+}
