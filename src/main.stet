@@ -64,7 +64,25 @@ fn run(options: Options) {
   }
 }
 
+// All that's ever printed is the report on a schedule that `plan` gave for the docket that was
+// read.
+claim before io.write_stdout(text) {
+  any input.read_docket(_) returned docket {
+    any planner.plan(planned, _, _) returned schedule {
+      planned == docket and any report.report(reported, _) returned written {
+        reported == schedule and written.bytes == text
+      }
+    }
+  }
+}
+
+claim never uses Stdout except [io.write_stdout, cli.read, cli.report]
+
 fn main() -> u8 {
+  claim if run called { (result == 0) == (io.write_stdout returned _) }
+  claim if planner.plan failed planner.AlreadyCutOff { .. } { result == 1 }
+  claim if planner.plan failed planner.FailedCheck {} { result == 3 }
+
   options = cli.read<Options>("closures") catch e { return cli.report(e) }
   run(options) catch failure {
     return io.report(failure.exit_code, "closures: {system.unquoted_line(failure.message)}")

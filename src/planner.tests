@@ -1,6 +1,6 @@
 import ./model
 import ./office { StreetMap, old_dates }
-import ./permits { Closure, Permit, Request }
+import ./permits { Permit, Request }
 import ./samples { SmallDocket, closed_in_march, march, millbrook }
 import ./samples { hill_road, mill_bridge, north_bridge, quarry_lane }
 

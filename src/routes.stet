@@ -140,6 +140,12 @@ pub const before_any_work = Int.min_value()
 // Returns the first day on which a neighborhood is cut off, which may be `before_any_work`.
 pub fn first_unsafe_day(town: Town, closures: [Closure]) -> Int? {
   claim if result is some(day) { not all_have_routes(town, closures, day) }
+  claim if result is some(day) {
+    every earlier: Int {
+      if before_any_work <= earlier < day { all_have_routes(town, closures, earlier) }
+    }
+  }
+
   claim if result is none {
     every day: Int { all_have_routes(town, closures, day) }
   }
@@ -151,7 +157,14 @@ pub fn first_unsafe_day(town: Town, closures: [Closure]) -> Int? {
   for at, day in days {
     invariant every earlier in days[..at] { all_have_routes(town, closures, earlier) }
 
-    if not cut_off_on(town, closures, day).is_empty() { return day }
+    if cut_off_on(town, closures, day).is_empty() { continue }
+    prove every earlier: Int {
+      if before_any_work <= earlier < day { all_have_routes(town, closures, earlier) }
+    } by {
+      routes_last(town, closures, latest_start(closures, earlier), earlier)
+    }
+
+    return day
   }
 
   prove every day: Int { all_have_routes(town, closures, day) } by {
