@@ -10,8 +10,15 @@ pub type Day = Int where first_day <= it <= last_day
 
 pub fn date_text(day: Day) -> Text { time.Date.from_day_number(day).text() }
 
+// 1970-01-05 was a Monday.
+pub spec fn is_monday(day: Int) -> Bool { day.floor_mod(7) == 4 }
+
 // Day 0 was a Thursday. The first Day is a Monday, so every week has one.
-pub fn monday_of(day: Day) -> Day { day - (day + 3).floor_mod(7) }
+pub fn monday_of(day: Day) -> Day {
+  claim is_monday(result) and result <= day <= result + 6
+
+  day - (day + 3).floor_mod(7)
+}
 
 expect date_text(first_day) == "0001-01-01" and date_text(last_day) == "9999-12-31"
 

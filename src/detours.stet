@@ -1,6 +1,6 @@
 // Measures detours with the old Python module, and asks it about each set of streets only once.
 import glue
-import ./calendar { Day, monday_of }
+import ./calendar { Day, is_monday, monday_of }
 import ./office { StreetMap }
 import ./permits { Closure }
 import ./timeline { Timeline }
@@ -58,13 +58,49 @@ pub fn Meter.weekly(edit self, timeline: Timeline, monday: Day) -> Detour {
   @total(timeline, monday, monday + 6)
 }
 
+spec fn is_rising(days: [Day]) -> Bool {
+  every j in 0..days.size {
+    every i in 0..j { days[i] < days[j] }
+  }
+}
+
+// Whether a week begins on this day, and something is closed in it.
+pub spec fn is_busy_week(closures: [Closure], monday: Int) -> Bool {
+  is_monday(monday)
+    and any closure in closures { closure.first <= monday + 6 and monday <= closure.last }
+}
+
 // The Mondays of the weeks in which something is closed, in order.
 pub fn weeks_of(closures: [Closure]) -> List<Day> {
+  claim every monday: Day { result.has(monday) == is_busy_week(closures, monday) }
+  claim is_rising(result)
+
+  by_start = closures.sorted_by(each => each.first)
   var mondays = List<Day>()
-  for closure in closures.sorted_by(each => each.first) {
+  for at, closure in by_start {
+    invariant is_rising(mondays)
+    invariant every monday: Day { mondays.has(monday) == is_busy_week(by_start[..at], monday) }
+
     first = monday_of(closure.first)
     unlisted = if mondays.last() is some(listed) { max(first, listed + 7) } else { first }
-    for monday in unlisted..=closure.last by 7 { mondays.push(monday) }
+    prove is_monday(unlisted)
+    prove every day: Day {
+      if is_monday(day) and first <= day < unlisted { is_busy_week(by_start[..at], day) }
+    }
+
+    var monday: Int = unlisted
+    while monday <= closure.last {
+      invariant is_monday(monday) and unlisted <= monday and is_rising(mondays)
+      invariant monday == unlisted or monday <= closure.last + 7
+      invariant every listed in mondays { listed < monday }
+      invariant every day: Day {
+        mondays.has(day)
+          == (is_busy_week(by_start[..at], day) or (is_monday(day) and unlisted <= day < monday))
+      }
+
+      mondays.push(monday)
+      monday += 7
+    }
   }
 
   mondays

@@ -5,6 +5,12 @@ import ./town { Town }
 // A street that's closed from the first day to the last, including both.
 pub data Closure { street: Size, first: Day, last: Day } where first <= last
 
+pub spec fn is_open(closures: [Closure], street: Int, day: Int) -> Bool {
+  every closure in closures {
+    not (closure.street == street and closure.first <= day <= closure.last)
+  }
+}
+
 pub fn Closure.is_shared_with(self, other: Closure) -> Bool {
   @street == other.street and @first <= other.last and other.first <= @last
 }

@@ -1,13 +1,7 @@
 // Whether the neighborhoods can reach the hospital. The old Python module answers that too, but
 // nothing can be proved about it, so the last word is here.
-import ./permits { Closure }
+import ./permits { Closure, is_open }
 import ./town { Town }
-
-spec fn is_open(closures: [Closure], street: Int, day: Int) -> Bool {
-  every closure in closures {
-    not (closure.street == street and closure.first <= day <= closure.last)
-  }
-}
 
 spec fn are_joined(town: Town, closures: [Closure], day: Int, a: Int, b: Int) -> Bool {
   any position, street in town.streets {
