@@ -1,6 +1,7 @@
 // Measures detours with the old Python module, and asks it about each set of streets only once.
 import glue
 import ./calendar { Day, is_monday, monday_of }
+import ./figures { Figures, total_extends }
 import ./office { StreetMap }
 import ./permits { Closure }
 import ./timeline { Timeline }
@@ -22,8 +23,28 @@ pub fn Meter.new(town: Town) -> Meter {
   Meter { street_map: StreetMap.load(town), neighborhood_count: town.neighborhoods.size }
 }
 
+// Whether the figures have every answer that Python has given this Meter.
+pub spec fn Meter.agrees_with(self, figures: Figures) -> Bool {
+  every streets, detour in @measured { figures.meters.get(streets) == Int(detour.meters) }
+}
+
 // The detour on a day when these streets are closed.
 pub fn Meter.daily(edit self, closed_streets: [Size]) -> Detour {
+  claim every figures: Figures {
+    if @agrees_with(figures) {
+      (old self).agrees_with(figures)
+        and if succeeds { result.meters == figures.daily(closed_streets) }
+    }
+  }
+
+  // Each figure that's kept is the sum of Python's answers for those streets.
+  claim every streets, detour in @measured {
+    (old @measured).get(streets) == detour
+      or any StreetMap.detours(_, asked) returned extras {
+        asked == streets and detour.meters == extras.sum(extra => extra else 0)
+      }
+  }
+
   var streets = closed_streets.sorted()
   streets.dedup()
   if @measured.get(streets) is some(known) { return known }
@@ -44,8 +65,30 @@ pub fn Meter.daily(edit self, closed_streets: [Size]) -> Detour {
 
 // The detours of the days from `first` to `last`, added up.
 pub fn Meter.total(edit self, timeline: Timeline, first: Int, last: Int) -> Detour {
+  claim every figures: Figures {
+    if succeeds and @agrees_with(figures) {
+      (old self).agrees_with(figures) and result.meters == figures.total(timeline, first, last + 1)
+    }
+  }
+
   var total = Detour {}
+  spec var day = first
   timeline.each_part(first, last, (streets, days) => {
+    invariant first <= day <= max(first, last + 1)
+    invariant every figures: Figures {
+      if @agrees_with(figures) {
+        (old self).agrees_with(figures) and total.meters == figures.total(timeline, first, day)
+      }
+    }
+
+    prove every figures: Figures {
+      figures.total(timeline, first, day + days)
+        == figures.total(timeline, first, day) + figures.daily(streets) * days
+    } by {
+      total_extends(figures, timeline, streets, first, day, day + days)
+    }
+
+    spec day += days
     daily = @daily(streets)
     total.meters += daily.meters * days
     for neighborhood in daily.cut_off { _ = total.cut_off.push_unique(neighborhood) }

@@ -1,5 +1,7 @@
 // Turns a docket into a Schedule: it runs the search, and then checks what the search found.
-import ./detours { Meter, weeks_of }
+import ./calendar { Day }
+import ./detours { Meter, is_busy_week, weeks_of }
+import ./figures { Figures, week_of_timeline }
 import ./permits { Closure, Dates, Docket }
 import ./routes { all_have_routes, has_route }
 import ./schedule { Schedule }
@@ -25,7 +27,7 @@ pub const default_rounds = 500
 
 pub fn plan(docket: Docket, old_dates: Dates, rounds: Size = default_rounds) -> Schedule {
   claim if succeeds { result.docket == docket }
-  claim if succeeds { keeps_weekly_limit(docket, result.dates) returned true }
+  claim if succeeds { keeps_weekly_limit(docket, result.dates, _) returned true }
 
   // It blames the issued permits exactly when they're at fault, and gives the day and the victims.
   claim (fails AlreadyCutOff { .. })
@@ -45,17 +47,56 @@ pub fn plan(docket: Docket, old_dates: Dates, rounds: Size = default_rounds) -> 
   }
 
   dates = search.find_dates(docket, old_dates, rounds)
-  if not keeps_weekly_limit(docket, dates) { fail FailedCheck {} }
+  var meter = Meter(docket.town)
+  if not keeps_weekly_limit(docket, dates, edit meter) { fail FailedCheck {} }
   Schedule.checked(docket, dates) else fail FailedCheck {}
 }
 
-// Issued permits can't move, so a week that they take over the limit may stay as it is.
-fn keeps_weekly_limit(docket: Docket, dates: Dates) -> Bool {
-  var meter = Meter(docket.town)
+// No week with a new job in it is over the limit. Issued permits can't move, so a week that they
+// take over the limit may stay as it is.
+spec fn is_tolerable(figures: Figures, docket: Docket, dates: [Closure?]) -> Bool {
+  issued = docket.issued.map(permit => permit.closure)
+  jobs = dates.filter_map(granted => granted)
+  every monday: Day {
+    if is_busy_week(jobs, monday) {
+      total = figures.weekly(issued + jobs, monday)
+      total <= docket.weekly_detour_limit or total <= figures.weekly(issued, monday)
+    }
+  }
+}
+
+fn keeps_weekly_limit(docket: Docket, dates: Dates, edit meter: Meter) -> Bool {
+  claim every figures: Figures {
+    if succeeds and meter.agrees_with(figures) { result == is_tolerable(figures, docket, dates) }
+  }
+
+  spec before = docket.issued.map(permit => permit.closure)
+  spec after = before + dates.filter_map(granted => granted)
   issued = Timeline(docket.closures_with([]))
   proposed = Timeline(docket.closures_with(dates))
-  weeks_of(dates.filter_map(granted => granted)).all(monday => {
+  prove issued.shows(before) and proposed.shows(after)
+  mondays = weeks_of(dates.filter_map(granted => granted))
+  for at, monday in mondays {
+    invariant every figures: Figures {
+      if meter.agrees_with(figures) {
+        every done in mondays[..at] {
+          figures.weekly(after, done)
+            <= max(Int(docket.weekly_detour_limit), figures.weekly(before, done))
+        }
+      }
+    }
+
+    prove every figures: Figures {
+      figures.total(issued, monday, monday + 7) == figures.weekly(before, monday)
+        and figures.total(proposed, monday, monday + 7) == figures.weekly(after, monday)
+    } by {
+      week_of_timeline(figures, issued, before, monday)
+      week_of_timeline(figures, proposed, after, monday)
+    }
+
     allowed = max(i128(docket.weekly_detour_limit), meter.weekly(issued, monday).meters)
-    meter.weekly(proposed, monday).meters <= allowed
-  })
+    if meter.weekly(proposed, monday).meters > allowed { return false }
+  }
+
+  true
 }

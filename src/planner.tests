@@ -56,16 +56,17 @@ test "dates that exceed the weekly limit are refused, whatever the search was to
 
 test "the last check lets a week reach the limit, or stay where the issued permits put it" {
   var docket = millbrook(), dates = List<Closure?>.filled(6, none)
+  var meter = Meter(docket.town)
   dates[0] = closed_in_march(mill_bridge, 1, 5)
   dates[3] = closed_in_march(hill_road, 8, 10)
   docket.weekly_detour_limit = 4000
-  expect keeps_weekly_limit(docket, dates)
+  expect keeps_weekly_limit(docket, dates, edit meter)
   docket.weekly_detour_limit = 3999
-  expect not keeps_weekly_limit(docket, dates)
+  expect not keeps_weekly_limit(docket, dates, edit meter)
 
   dates[0] = none
   docket.weekly_detour_limit = 0
-  expect keeps_weekly_limit(docket, dates)
+  expect keeps_weekly_limit(docket, dates, edit meter)
   dates[3] = closed_in_march(hill_road, 11, 13)
-  expect not keeps_weekly_limit(docket, dates)
+  expect not keeps_weekly_limit(docket, dates, edit meter)
 }

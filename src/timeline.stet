@@ -158,7 +158,15 @@ proof fn holds_between_changes(timeline: Timeline, closures: [Closure], day: Int
 pub fn Timeline.each_part<E>(self, first: Int, last: Int, visit: fn([Size], Int) fails E) {
   var at = @stretches.partition_point(stretch => stretch.first <= first) - 1, day = first
   while day <= last {
+    invariant 0 <= at <= @stretches.size and first <= day <= max(first, last + 1)
+    invariant if day <= last {
+      at < @stretches.size
+        and @stretches[at].first <= day
+        and (at + 1 == @stretches.size or day < @stretches[at + 1].first)
+    }
+
     end = if @stretches.get(at + 1) is some(next) { min(next.first, last + 1) } else { last + 1 }
+    prove day < end and every each in day..end { @streets_on(each) == @stretches[at].streets }
     visit(@stretches[at].streets, end - day)
     day = end
     at += 1
