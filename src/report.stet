@@ -26,6 +26,46 @@ fn section(title: Str, headings: Row, rows: List<Row>, alignments: [unicode.Alig
   "{title}:\n{unicode.format_table([headings] + rows, alignments)}"
 }
 
+// Whether a row begins with this id, and this closure's street and days.
+spec fn shows(row: Row, docket: Docket, id: Str, closure: Closure) -> Bool {
+  row.size >= 4
+    and row[0] == id
+    and row[1] == docket.town.streets.get(closure.street)?.name
+    and row[2] == date_text(closure.first)
+    and row[3] == date_text(closure.last)
+}
+
+// Whether there's one row for each of these jobs, in order, with what it got in these dates.
+spec fn lists(rows: [Row], docket: Docket, jobs: [Int], dates: [Closure?]) -> Bool {
+  rows.size == jobs.size and every at, job in jobs {
+    docket.requests.get(job) is some(request)
+      and dates.get(job) is some(some(closure))
+      and shows(rows[at], docket, request.id, closure)
+  }
+}
+
+// Whether there's one row for each of these jobs, in order, which begins with its id.
+spec fn names(rows: [Row], docket: Docket, jobs: [Int]) -> Bool {
+  rows.size == jobs.size and every at, job in jobs {
+    docket.requests.get(job) is some(request) and rows[at].first() == request.id
+  }
+}
+
+spec fn has_dates(dates: [Closure?], job: Int) -> Bool { dates.get(job) is some(some(_)) }
+
+// Of the first `count` jobs, those that have dates in one version and not in the other.
+spec fn only_in(dates: [Closure?], others: [Closure?], count: Int) -> [Int] {
+  range_list(0, count).filter(job => has_dates(dates, job) and not has_dates(others, job))
+}
+
+spec fn placed_in(dates: [Closure?], count: Int) -> [Int] {
+  range_list(0, count).filter(job => has_dates(dates, job))
+}
+
+spec fn in_neither(dates: [Closure?], others: [Closure?], count: Int) -> [Int] {
+  range_list(0, count).filter(job => not has_dates(dates, job) and not has_dates(others, job))
+}
+
 fn closure_row(docket: Docket, id: Str, closure: Closure) -> Row {
   [id, docket.town.streets[closure.street].name, date_text(closure.first), date_text(closure.last)]
 }
@@ -44,8 +84,20 @@ fn sharers(schedule: Schedule, job: Size, closure: Closure) -> List<Text> {
 }
 
 fn proposed_dates(schedule: Schedule) -> Text {
+  claim any section(_, _, rows, _) returned text {
+    text == result
+      and lists(
+        rows,
+        schedule.docket,
+        placed_in(schedule.dates, schedule.dates.size),
+        schedule.dates,
+      )
+  }
+
   var rows = List<Row>()
   for job, request in schedule.docket.requests {
+    invariant lists(rows, schedule.docket, placed_in(schedule.dates, job), schedule.dates)
+
     closure = schedule.dates[job] else continue
     var row = closure_row(schedule.docket, request.id, closure)
     row.push(sharers(schedule, job, closure).join(", "))
@@ -56,6 +108,12 @@ fn proposed_dates(schedule: Schedule) -> Text {
 }
 
 fn issued_permits(docket: Docket) -> Text {
+  claim any section(_, _, rows, _) returned text {
+    text == result
+      and rows.size == docket.issued.size
+      and every at, permit in docket.issued { shows(rows[at], docket, permit.id, permit.closure) }
+  }
+
   rows = docket.issued.map(permit => closure_row(docket, permit.id, permit.closure))
   section("Issued permits, unchanged", ["Permit", "Street", "First day", "Last day"], rows)
 }
@@ -94,8 +152,15 @@ fn weekly_detours(schedule: Schedule, old_dates: Dates, edit meter: Meter) -> Te
 }
 
 fn placed_only_by_new(schedule: Schedule, old_dates: Dates) -> Text {
+  claim any section(_, _, rows, _) returned text {
+    jobs = only_in(schedule.dates, old_dates, schedule.dates.size)
+    text == result and lists(rows, schedule.docket, jobs, schedule.dates)
+  }
+
   var rows = List<Row>()
   for job, request in schedule.docket.requests {
+    invariant lists(rows, schedule.docket, only_in(schedule.dates, old_dates, job), schedule.dates)
+
     if schedule.dates[job] is some(closure) and old_dates[job] is none {
       rows.push(closure_row(schedule.docket, request.id, closure))
     }
@@ -105,8 +170,17 @@ fn placed_only_by_new(schedule: Schedule, old_dates: Dates) -> Text {
 }
 
 fn placed_only_by_old(schedule: Schedule, old_dates: Dates, edit meter: Meter) -> Text {
+  claim if succeeds {
+    any section(_, _, rows, _) returned text {
+      jobs = only_in(old_dates, schedule.dates, schedule.dates.size)
+      text == result and lists(rows, schedule.docket, jobs, old_dates)
+    }
+  }
+
   var rows = List<Row>()
   for job, request in schedule.docket.requests {
+    invariant lists(rows, schedule.docket, only_in(old_dates, schedule.dates, job), old_dates)
+
     if schedule.dates[job] is none and old_dates[job] is some(closure) {
       var row = closure_row(schedule.docket, request.id, closure)
       row.push(refusal(schedule, job, edit meter).text)
@@ -119,8 +193,17 @@ fn placed_only_by_old(schedule: Schedule, old_dates: Dates, edit meter: Meter) -
 }
 
 fn placed_by_neither(schedule: Schedule, old_dates: Dates, edit meter: Meter) -> Text {
+  claim if succeeds {
+    any section(_, _, rows, _) returned text {
+      jobs = in_neither(schedule.dates, old_dates, schedule.dates.size)
+      text == result and names(rows, schedule.docket, jobs)
+    }
+  }
+
   var rows = List<Row>()
   for job, request in schedule.docket.requests {
+    invariant names(rows, schedule.docket, in_neither(schedule.dates, old_dates, job))
+
     if schedule.dates[job] is none and old_dates[job] is none {
       street = schedule.docket.town.streets[request.street]
       rows.push([request.id, street.name, refusal(schedule, job, edit meter).text])
