@@ -1,7 +1,8 @@
 // The text that the command prints. Names only appear in tables, which replace control characters.
 import unicode
-import ./calendar { date_text }
-import ./detours { Detour, Meter, weeks_of }
+import ./calendar { Day, date_text }
+import ./detours { Detour, Meter, is_busy_week, weeks_of }
+import ./figures { Figures, week_of_timeline }
 import ./permits { Closure, Dates, Docket }
 import ./refusals { refusal }
 import ./schedule { Schedule }
@@ -131,17 +132,95 @@ fn detour_text(docket: Docket, detour: Detour) -> Text {
   }
 }
 
-fn weekly_detours(schedule: Schedule, old_dates: Dates, edit meter: Meter) -> Text {
-  docket = schedule.docket
-  versions = [Dates(), schedule.dates, old_dates].map(dates => docket.closures_with(dates))
-  timelines = versions.map(closures => Timeline(closures))
-  var rows = List<Row>()
-  for monday in weeks_of(versions.flat_map(closures => closures)) {
-    totals = timelines.map(timeline => meter.weekly(timeline, monday))
-    var row: Row = [date_text(monday)] + totals.map(total => detour_text(docket, total))
-    row.push(neighborhood_names(docket, totals[2].cut_off))
-    rows.push(row)
+// One row of the weekly table.
+data Week { monday: Day, issued_only: Detour, new_version: Detour, old_version: Detour }
+
+spec fn Week.is_right(
+  self,
+  figures: Figures,
+  issued: [Closure],
+  proposed: [Closure],
+  granted: [Closure],
+) -> Bool {
+  @issued_only.meters == figures.weekly(issued, @monday)
+    and @new_version.meters == figures.weekly(proposed, @monday)
+    and @old_version.meters == figures.weekly(granted, @monday)
+}
+
+// `proposed` and `granted` are the closures of the new version and the old, with those of `issued`.
+fn weekly_totals(
+  issued: [Closure],
+  proposed: [Closure],
+  granted: [Closure],
+  edit meter: Meter,
+) -> List<Week> {
+  claim if succeeds {
+    every monday: Day {
+      result.any(week => week.monday == monday)
+        == (is_busy_week(proposed, monday) or is_busy_week(granted, monday))
+    }
   }
+
+  claim every figures: Figures {
+    if succeeds and meter.agrees_with(figures) {
+      every week in result { week.is_right(figures, issued, proposed, granted) }
+    }
+  }
+
+  timelines = [Timeline(issued), Timeline(proposed), Timeline(granted)]
+  mondays = weeks_of(proposed + granted)
+  var weeks = List<Week>()
+  for at, monday in mondays {
+    invariant weeks.map(week => week.monday) == mondays[..at]
+    invariant every figures: Figures {
+      if meter.agrees_with(figures) {
+        every week in weeks { week.is_right(figures, issued, proposed, granted) }
+      }
+    }
+
+    prove every figures: Figures {
+      figures.total(timelines[0], monday, monday + 7) == figures.weekly(issued, monday)
+        and figures.total(timelines[1], monday, monday + 7) == figures.weekly(proposed, monday)
+        and figures.total(timelines[2], monday, monday + 7) == figures.weekly(granted, monday)
+    } by {
+      week_of_timeline(figures, timelines[0], issued, monday)
+      week_of_timeline(figures, timelines[1], proposed, monday)
+      week_of_timeline(figures, timelines[2], granted, monday)
+    }
+
+    weeks.push(Week {
+      monday,
+      issued_only: meter.weekly(timelines[0], monday),
+      new_version: meter.weekly(timelines[1], monday),
+      old_version: meter.weekly(timelines[2], monday),
+    })
+  }
+
+  weeks
+}
+
+fn weekly_detours(schedule: Schedule, old_dates: Dates, edit meter: Meter) -> Text {
+  claim before weekly_totals(issued, proposed, granted, _) {
+    issued == schedule.docket.closures_with([])
+      and proposed == schedule.docket.closures_with(schedule.dates)
+      and granted == schedule.docket.closures_with(old_dates)
+  }
+
+  docket = schedule.docket
+  weeks = weekly_totals(
+    docket.closures_with([]),
+    docket.closures_with(schedule.dates),
+    docket.closures_with(old_dates),
+    edit meter,
+  )
+
+  rows: List<Row> = weeks.map(week => [
+    date_text(week.monday),
+    detour_text(docket, week.issued_only),
+    detour_text(docket, week.new_version),
+    detour_text(docket, week.old_version),
+    neighborhood_names(docket, week.old_version.cut_off),
+  ])
 
   section(
     "Weekly detours in meters, with a limit of {docket.weekly_detour_limit}",
