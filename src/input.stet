@@ -31,6 +31,14 @@ data Document is Json {
 
 // The names of one kind of thing, numbered in the order in which they were added.
 type Names { kind: Text, positions: Map<Text, Size> = Map() }
+  claim every _, position in @positions { position < @positions.size }
+  claim are_distinct(@positions)
+
+spec fn are_distinct(positions: Map<Text, Size>) -> Bool {
+  every a, at_a in positions {
+    every b, at_b in positions { (a == b) == (at_a == at_b) }
+  }
+}
 
 fn Names.add(edit self, name: Str) -> Size {
   next = @positions.size
@@ -42,6 +50,10 @@ fn Names.find(self, name: Str) -> Size {
 }
 
 fn distinct_names(kind: Str, listed: [Name]) -> Names {
+  claim if succeeds {
+    every name, position in result.positions { listed.get(position) == name }
+  }
+
   var names = Names { kind }
   for position, name in listed {
     if names.add(name) != position {
@@ -52,14 +64,39 @@ fn distinct_names(kind: Str, listed: [Name]) -> Names {
   names
 }
 
+// Whether the town is the document's, with its junctions numbered like this.
+spec fn is_same_town(town: Town, document: Document, junctions: Names) -> Bool {
+  are_distinct(junctions.positions)
+    and junctions.positions.get(document.hospital) == town.hospital
+    and are_same_streets(town.streets, document.streets, junctions)
+    and town.neighborhoods.size == document.neighborhoods.size
+    and every at, entry in document.neighborhoods {
+      town.neighborhoods[at].name == entry.name
+        and junctions.positions.get(entry.junction) == town.neighborhoods[at].junction
+    }
+}
+
+spec fn are_same_streets(streets: [Street], entries: [StreetEntry], junctions: Names) -> Bool {
+  streets.size == entries.size and every at, entry in entries {
+    streets[at].name == entry.name
+      and streets[at].meters == entry.meters
+      and junctions.positions.get(entry.from) == streets[at].from
+      and junctions.positions.get(entry.to) == streets[at].to
+  }
+}
+
 fn town_of(document: Document) -> Town {
-  var junctions = Names { kind: "junction" }
-  streets = document.streets.map(entry => Street {
-    name: entry.name,
-    from: junctions.add(entry.from),
-    to: junctions.add(entry.to),
-    meters: entry.meters,
-  })
+  claim if succeeds {
+    any junctions: Names { is_same_town(result, document, junctions) }
+  }
+
+  var junctions = Names { kind: "junction" }, streets = List<Street>()
+  for at, entry in document.streets {
+    invariant are_same_streets(streets, document.streets[..at], junctions)
+
+    (from, to) = (junctions.add(entry.from), junctions.add(entry.to))
+    streets.push(Street { name: entry.name, from, to, meters: entry.meters })
+  }
 
   _ = distinct_names("neighborhood", document.neighborhoods.map(entry => entry.name))
   neighborhoods = document.neighborhoods.map(entry => Neighborhood {
@@ -68,38 +105,70 @@ fn town_of(document: Document) -> Town {
   })
 
   hospital = junctions.find(document.hospital)
-  Town { junction_count: junctions.positions.size, hospital, streets, neighborhoods }
+  town = Town { junction_count: junctions.positions.size, hospital, streets, neighborhoods }
+  prove is_same_town(town, document, junctions)
+  town
 }
 
 fn day_of(date: Date) -> Day { date.day_number() }
 
+spec fn are_same_permits(permits: [Permit], entries: [PermitEntry], town: Town) -> Bool {
+  permits.size == entries.size and every at, entry in entries {
+    permits[at].id == entry.id
+      and town.streets.get(permits[at].closure.street)?.name == entry.street
+      and permits[at].closure.first == entry.first_day.day_number()
+      and permits[at].closure.last == entry.last_day.day_number()
+  }
+}
+
+spec fn are_same_requests(requests: [Request], entries: [RequestEntry], town: Town) -> Bool {
+  requests.size == entries.size and every at, entry in entries {
+    requests[at].id == entry.id
+      and town.streets.get(requests[at].street)?.name == entry.street
+      and requests[at].days == entry.days
+      and requests[at].earliest == entry.earliest.day_number()
+      and requests[at].latest == entry.latest.day_number()
+  }
+}
+
 pub fn read_docket(source: [u8]) -> Docket {
+  // Nothing in the document is dropped, changed or put on the wrong street.
+  claim if succeeds {
+    any json.decode_strict<Document>(_, _, _) returned document {
+      result.weekly_detour_limit == document.weekly_detour_limit
+        and are_same_permits(result.issued, document.issued, result.town)
+        and are_same_requests(result.requests, document.requests, result.town)
+        and any junctions: Names { is_same_town(result.town, document, junctions) }
+    }
+  }
+
   document = json.decode_strict<Document>(source) catch e { fail InvalidInput { message: "{e}" } }
   streets = distinct_names("street", document.streets.map(entry => entry.name))
   ids = document.issued.map(entry => entry.id) + document.requests.map(entry => entry.id)
   _ = distinct_names("permit or request", ids)
 
-  issued = document.issued.map(entry => Permit {
-    id: entry.id,
-    closure: Closure {
-      street: streets.find(entry.street),
-      first: day_of(entry.first_day),
-      last: day_of(entry.last_day),
-    },
-  })
+  town = town_of(document)
+  prove every name, position in streets.positions { town.streets.get(position)?.name == name }
+  var issued = List<Permit>(), requests = List<Request>()
+  for at, entry in document.issued {
+    invariant are_same_permits(issued, document.issued[..at], town)
 
-  requests = document.requests.map(entry => Request {
-    id: entry.id,
-    street: streets.find(entry.street),
-    days: entry.days,
-    earliest: day_of(entry.earliest),
-    latest: day_of(entry.latest),
-  })
-
-  Docket {
-    town: town_of(document),
-    weekly_detour_limit: document.weekly_detour_limit,
-    issued,
-    requests,
+    (first, last) = (day_of(entry.first_day), day_of(entry.last_day))
+    closure = Closure { street: streets.find(entry.street), first, last }
+    issued.push(Permit { id: entry.id, closure })
   }
+
+  for at, entry in document.requests {
+    invariant are_same_requests(requests, document.requests[..at], town)
+
+    requests.push(Request {
+      id: entry.id,
+      street: streets.find(entry.street),
+      days: entry.days,
+      earliest: day_of(entry.earliest),
+      latest: day_of(entry.latest),
+    })
+  }
+
+  Docket { town, weekly_detour_limit: document.weekly_detour_limit, issued, requests }
 }
