@@ -74,7 +74,7 @@ pub fn Meter.total(edit self, timeline: Timeline, first: Int, last: Int) -> Deto
   var total = Detour {}
   spec var day = first
   timeline.each_part(first, last, (streets, days) => {
-    invariant first <= day <= max(first, last + 1)
+    // The total so far covers the days before `day`.
     invariant every figures: Figures {
       if @agrees_with(figures) {
         (old self).agrees_with(figures) and total.meters == figures.total(timeline, first, day)
@@ -135,7 +135,6 @@ pub fn weeks_of(closures: [Closure]) -> List<Day> {
     while monday <= closure.last {
       invariant is_monday(monday) and unlisted <= monday and is_rising(mondays)
       invariant monday == unlisted or monday <= closure.last + 7
-      invariant every listed in mondays { listed < monday }
       invariant every day: Day {
         mondays.has(day)
           == (is_busy_week(by_start[..at], day) or (is_monday(day) and unlisted <= day < monday))

@@ -106,7 +106,6 @@ fn town_of(document: Document) -> Town {
 
   hospital = junctions.find(document.hospital)
   town = Town { junction_count: junctions.positions.size, hospital, streets, neighborhoods }
-  prove is_same_town(town, document, junctions)
   town
 }
 

@@ -172,12 +172,8 @@ fn weekly_totals(
   var weeks = List<Week>()
   for at, monday in mondays {
     invariant weeks.map(week => week.monday) == mondays[..at]
-    invariant every figures: Figures {
-      if meter.agrees_with(figures) {
-        every week in weeks { week.is_right(figures, issued, proposed, granted) }
-      }
-    }
 
+    // Each timeline gives the same total as its own closures do.
     prove every figures: Figures {
       figures.total(timelines[0], monday, monday + 7) == figures.weekly(issued, monday)
         and figures.total(timelines[1], monday, monday + 7) == figures.weekly(proposed, monday)

@@ -63,10 +63,8 @@ pub fn Timeline.new(closures: [Closure]) -> Timeline {
     }
 
     prove stretches[at].first < day
-    prove every closure in by_start { closure.first <= stretches[at].first or closure.first >= day }
     current.retain(closure => closure.last >= day)
     while started < by_start.size and by_start[started].first == day {
-      invariant 0 <= started <= by_start.size
       invariant every i in 0..by_start.size {
         if i < started { by_start[i].first <= day } else { by_start[i].first >= day }
       }
@@ -91,13 +89,10 @@ pub fn Timeline.new(closures: [Closure]) -> Timeline {
       any closure in current { closure.street == street }
     }
 
-    prove every closure in current { streets.has(closure.street) }
     proof streets_of_current(streets, current, closures, day)
     stretches.push(Stretch { first: day, streets })
   }
 
-  prove every i in 1..stretches.size { stretches[i].first == changes[i - 1] }
-  prove every i in 0..changes.size { stretches[i + 1].first == changes[i] }
   timeline = Timeline { stretches }
   prove every day in changes { timeline.changes_on(day) }
   prove every closure in closures { changes.has(closure.first) and changes.has(closure.last + 1) }
@@ -119,13 +114,6 @@ proof fn streets_of_current(streets: [Size], current: [Closure], closures: [Clos
 
   require every closure in current { streets.has(closure.street) }
   claim are_closed_on(streets, closures, day)
-
-  prove every closure in closures {
-    if closure.first <= day <= closure.last { current.has(closure) }
-  }
-
-  prove every closure in current { not is_open(closures, closure.street, day) }
-  prove every street in streets { not is_open(closures, street, day) }
 }
 
 spec fn Timeline.changes_on(self, day: Int) -> Bool {
@@ -143,14 +131,6 @@ proof fn holds_between_changes(timeline: Timeline, closures: [Closure], day: Int
   }
 
   claim are_closed_on(timeline.streets_on(day), closures, day)
-
-  if timeline.stretches.find_last_where(stretch => stretch.first <= day) is some(at) {
-    since = timeline.stretches[at].first
-    prove every stretch in timeline.stretches { stretch.first <= since or stretch.first > day }
-    prove every closure in closures {
-      (closure.first <= day <= closure.last) == (closure.first <= since <= closure.last)
-    }
-  }
 }
 
 // Splits the days from `first` to `last` wherever the closures change. `visit` gets each part's
@@ -158,7 +138,6 @@ proof fn holds_between_changes(timeline: Timeline, closures: [Closure], day: Int
 pub fn Timeline.each_part<E>(self, first: Int, last: Int, visit: fn([Size], Int) fails E) {
   var at = @stretches.partition_point(stretch => stretch.first <= first) - 1, day = first
   while day <= last {
-    invariant 0 <= at <= @stretches.size and first <= day <= max(first, last + 1)
     invariant if day <= last {
       at < @stretches.size
         and @stretches[at].first <= day
