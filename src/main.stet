@@ -5,6 +5,7 @@ import cli
 import glue
 import io
 import system
+import tasks
 import ./calendar
 import ./input
 import ./office
@@ -45,7 +46,10 @@ fn run(options: Options) {
   }
 
   docket = input.read_docket(source) catch e { fail Failure { exit_code: 2, message: e.message } }
-  text = compare_versions(docket, options.rounds) catch e {
+
+  // If Python's process dies, or its answer has the wrong type, the call panics. That's caught
+  // here.
+  text = tasks.isolated(() => compare_versions(docket, options.rounds)) catch e {
     fail match e {
       planner.AlreadyCutOff(cut) => Failure { exit_code: 1, message: explain(docket, cut) }
       planner.FailedCheck(_) => Failure {
@@ -55,6 +59,10 @@ fn run(options: Options) {
       glue.LibraryError(error) => Failure {
         exit_code: 3,
         message: "the old Python module failed: {error.message}",
+      }
+      tasks.StopReport(_) => Failure {
+        exit_code: 3,
+        message: "the work stopped unexpectedly, so no dates are shown",
       }
     }
   }
@@ -80,7 +88,8 @@ claim never uses Stdout except [io.write_stdout, cli.read, cli.report]
 
 fn main() -> u8 {
   claim if run called { (result == 0) == (io.write_stdout returned _) }
-  claim if planner.plan failed planner.AlreadyCutOff { .. } { result == 1 }
+  claim not run called or result != 1 or planner.plan failed planner.AlreadyCutOff { .. }
+  claim if planner.plan failed planner.AlreadyCutOff { .. } { result == 1 or result == 3 }
   claim if planner.plan failed planner.FailedCheck {} { result == 3 }
 
   options = cli.read<Options>("closures") catch e { return cli.report(e) }

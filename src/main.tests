@@ -1,10 +1,11 @@
 // These tests run the real main on a simulated machine.
 import random
+import sim
 import server/scenarios { CommandResult, run_command }
 import ./drawn { docket_json, draw_docket }
 import ./model
 import ./model_report { expected_cut_off, expected_report, printed_dates }
-import ./office { StreetMap }
+import ./office { Office, StreetMap }
 
 const millbrook: [u8] = embed "../examples/millbrook.json"
 const millbrook_report: Str = embed "../examples/millbrook.txt"
@@ -65,6 +66,26 @@ test "a wrong answer from Python exits with 3, and prints no dates" with scenari
   with_tool(() => {
     expect run_command("millbrook.json")
       == failure(3, "the old Python module failed: it didn't give one detour for each neighborhood")
+  })
+}
+
+type CrashingOffice {}
+
+CrashingOffice is Office {
+  forward load, grant
+
+  fn detours(self, _map: StreetMap, _closed_streets: [Size]) -> List<u64?> { panic("it crashed") }
+}
+
+test "a crash in Python exits with 3, and prints no dates"
+    with scenarios, Office = CrashingOffice {} {
+  sim.allow_panics(1)
+  with_tool(() => {
+    outcome = run_command("millbrook.json")
+    expect outcome.exit_code == 3 and outcome.stdout == ""
+    expect outcome.stderr.ends_with(
+      "closures: the work stopped unexpectedly, so no dates are shown\n"
+    )
   })
 }
 
