@@ -2,7 +2,7 @@ import ./calendar { first_day, last_day }
 import ./office
 import ./permits { Request }
 import ./planner
-import ./samples { hill_road, march, mill_bridge, millbrook }
+import ./samples { hill_road, march, mill_bridge, millbrook, north_bridge, quarry_lane }
 
 fn report_on(docket: Docket) -> Text {
   old_dates = office.old_dates(docket)
@@ -48,6 +48,22 @@ test "a week is listed if only one version has something closed" {
   second = Request { ..job, id: "S", days: 2, earliest: march(7), latest: march(8) }
   expect lines_of(Docket { ..millbrook(), issued: [], requests: [first, second] })
     .has("2027-03-08 0 500 0")
+}
+
+test "a week names all that the old version cuts off, in the order of the input" {
+  // The Orchards are cut off on the 8th, beside P-7, and Riverside on the 13th.
+  requests: List<Request> = [(quarry_lane, 8), (mill_bridge, 13), (north_bridge, 13)].map(
+    ((street, day)) => Request {
+      id: "R",
+      street,
+      days: 1,
+      earliest: march(day),
+      latest: march(day),
+    }
+  )
+
+  expect lines_of(Docket { ..millbrook(), requests })
+    .has("2027-03-08 2500 3300 no route Riverside, Orchards")
 }
 
 test "the calendar's first and last days can be scheduled and printed" {

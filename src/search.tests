@@ -2,7 +2,8 @@ import ./model
 import ./office { old_dates }
 import ./permits { Request }
 import ./planner { default_rounds }
-import ./samples { closed_in_march, march, mill_bridge, millbrook, north_bridge }
+import ./samples { closed_in_march, march, millbrook }
+import ./samples { hill_road, mill_bridge, north_bridge, quarry_lane }
 
 fn in_march(street: Size, days: Int, earliest: Int, latest: Int) -> Request {
   Request { id: "R", street, days, earliest: march(earliest), latest: march(latest) }
@@ -31,6 +32,15 @@ test "two jobs go ahead in place of one" {
   north = in_march(north_bridge, 5, 1, 5)
   shared = closed_in_march(north_bridge, 1, 5)
   expect found([in_march(mill_bridge, 5, 1, 5), north, north]) == [none, shared, shared]
+}
+
+test "the old module's dates are kept if the cheapest ones would shut a job out" {
+  // The first job would rather share P-7's closure, from the 8th to the 14th. But that leaves no
+  // day for the second, and with no rounds there's no rearrangement to find the way back.
+  requests: List<Request> = [in_march(hill_road, 7, 8, 21), in_march(quarry_lane, 2, 13, 14)]
+  docket = Docket { ..millbrook(), requests }
+  expect find_dates(docket, old_dates(docket), rounds: 0)
+    == [closed_in_march(hill_road, 15, 21), closed_in_march(quarry_lane, 13, 14)]
 }
 
 test "crowded dockets get the best dates that any combination gives" {
