@@ -84,6 +84,11 @@ claim before io.write_stdout(text) {
   }
 }
 
+// Python only ever measures the town that was read.
+claim before office.StreetMap.load(town) {
+  any input.read_docket(_) returned docket { town == docket.town }
+}
+
 claim never uses Stdout except [io.write_stdout, cli.read, cli.report]
 
 fn main() -> u8 {

@@ -11,6 +11,10 @@ import ./timeline { Timeline }
 type Row = List<Text>
 
 pub fn report(schedule: Schedule, old_dates: Dates) -> Text {
+  claim if succeeds {
+    any proposed_dates(shown) returned table { shown == schedule and result.starts_with(table) }
+  }
+
   var meter = Meter(schedule.docket.town)
   [
     proposed_dates(schedule),
