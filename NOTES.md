@@ -33,4 +33,6 @@
   or requests may have the same id. A junction exists if a street ends there.
 - Dates run from the year 1 to 9999, and a street is from 1 to 4,294,967,295 meters long.
 - The weekly table lists each week in which either version has something closed.
+- If the issued permits cut off a neighborhood, the message gives the first such day, and names every
+  permit that's in force on it, even one that isn't part of the cause.
 - The same input and `--rounds` always give the same dates.
