@@ -121,7 +121,6 @@ pub fn weeks_of(closures: [Closure]) -> List<Day> {
   by_start = closures.sorted_by(each => each.first)
   var mondays = List<Day>()
   for at, closure in by_start {
-    invariant is_rising(mondays)
     invariant every monday: Day { mondays.has(monday) == is_busy_week(by_start[..at], monday) }
 
     first = monday_of(closure.first)

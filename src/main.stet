@@ -47,8 +47,7 @@ fn run(options: Options) {
 
   docket = input.read_docket(source) catch e { fail Failure { exit_code: 2, message: e.message } }
 
-  // If Python's process dies, or its answer has the wrong type, the call panics. That's caught
-  // here.
+  // If Python's process dies, or its answer has the wrong type, the call panics.
   text = tasks.isolated(() => compare_versions(docket, options.rounds)) catch e {
     fail match e {
       planner.AlreadyCutOff(cut) => Failure { exit_code: 1, message: explain(docket, cut) }
@@ -72,8 +71,7 @@ fn run(options: Options) {
   }
 }
 
-// All that's ever printed is the report on a schedule that `plan` gave for the docket that was
-// read.
+// All that's ever printed is the report on what `plan` gave for the docket that was read.
 claim before io.write_stdout(text) {
   any input.read_docket(_) returned docket {
     any planner.plan(planned, _, _) returned schedule {

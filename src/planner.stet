@@ -29,7 +29,7 @@ pub fn plan(docket: Docket, old_dates: Dates, rounds: Size = default_rounds) -> 
   claim if succeeds { result.docket == docket }
   claim if succeeds { keeps_weekly_limit(docket, result.dates, _) returned true }
 
-  // It blames the issued permits exactly when they're at fault, and gives the day and the victims.
+  // It blames the issued permits exactly when they're at fault, and says when and for whom.
   claim (fails AlreadyCutOff { .. })
     == not every day: Int { all_have_routes(docket.town, docket.closures_with([]), day) }
 

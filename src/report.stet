@@ -184,8 +184,8 @@ fn weekly_totals(
         and figures.total(timelines[2], monday, monday + 7) == figures.weekly(granted, monday)
     } by {
       week_of_timeline(figures, timelines[0], issued, monday)
-      week_of_timeline(figures, timelines[1], proposed, monday)
-      week_of_timeline(figures, timelines[2], granted, monday)
+      week_of_timeline(figures, timelines[1], proposed, monday)  // The new version.
+      week_of_timeline(figures, timelines[2], granted, monday)   // The old version.
     }
 
     weeks.push(Week {

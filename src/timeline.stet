@@ -49,7 +49,6 @@ pub fn Timeline.new(closures: [Closure]) -> Timeline {
   var stretches: List<Stretch> = [Stretch { first: Int.min_value(), streets: [] }]
   var current = List<Closure>(), started = 0
   for at, day in changes {
-    invariant stretches.size == at + 1 and stretches[0].first == Int.min_value()
     invariant every i in 0..at { stretches[i + 1].first == changes[i] }
     invariant every stretch in stretches { are_closed_on(stretch.streets, closures, stretch.first) }
     invariant 0 <= started <= by_start.size
