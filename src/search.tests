@@ -3,7 +3,7 @@ import ./office { old_dates }
 import ./permits { Request }
 import ./planner { default_rounds }
 import ./samples { closed_in_march, march, millbrook }
-import ./samples { hill_road, mill_bridge, north_bridge, quarry_lane }
+import ./samples { hill_road, hospital_road, mill_bridge, north_bridge, quarry_lane }
 
 fn in_march(street: Size, days: Int, earliest: Int, latest: Int) -> Request {
   Request { id: "R", street, days, earliest: march(earliest), latest: march(latest) }
@@ -41,6 +41,35 @@ test "the old module's dates are kept if the cheapest ones would shut a job out"
   docket = Docket { ..millbrook(), requests }
   expect find_dates(docket, old_dates(docket), rounds: 0)
     == [closed_in_march(hill_road, 15, 21), closed_in_march(quarry_lane, 13, 14)]
+}
+
+fn with_no_deadline(street: Size, days: Int, earliest: Int) -> Request {
+  Request { id: "R", street, days, earliest: march(earliest), latest: calendar.last_day }
+}
+
+test "jobs with no deadline that are cheaper together don't wait for years" {
+  requests: List<Request> = [
+    with_no_deadline(mill_bridge, 4, 2),
+    with_no_deadline(mill_bridge, 1, 11),
+    with_no_deadline(hospital_road, 3, 3),
+  ]
+
+  expect found(requests, default_rounds)
+    .all(granted => granted is some(closure) and closure.last <= march(14))
+}
+
+test "jobs with no deadline don't creep back from the far future a day at a time" {
+  requests: List<Request> = [
+    with_no_deadline(mill_bridge, 3, 96),
+    with_no_deadline(mill_bridge, 1, 48),
+    with_no_deadline(hill_road, 1, 87),
+    with_no_deadline(hill_road, 2, 155),
+    with_no_deadline(hospital_road, 2, 142),
+    with_no_deadline(hill_road, 3, 11),
+  ]
+
+  expect found(requests, default_rounds)
+    .all(granted => granted is some(closure) and closure.last <= march(162))
 }
 
 test "crowded dockets get the best dates that any combination gives" {
