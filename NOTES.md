@@ -21,6 +21,8 @@
 4. New jobs never take a week's detours over the limit, or add to a week that's already over it.
 5. A job isn't turned down if there are dates on which it fits beside the rest.
 6. If the old module's dates keep rules 1 to 4, at least as many jobs are placed as it placed.
+7. No job waits for nothing. Neither one job, nor a group that overlap each other, could start earlier
+   and keep rules 1 to 4, without more detour or more days of closed streets.
 
 ## Other rules
 - Days are calendar days, so a job runs through weekends and holidays.

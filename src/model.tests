@@ -150,7 +150,44 @@ pub fn keeps_rules(docket: Docket, dates: Dates) -> Bool {
 
 fn placed_count(dates: Dates) -> Size { dates.count(granted => granted is not none) }
 
-// Fails the test unless the dates keep all six rules in NOTES.md.
+// The meters of detour, and then the days of closed streets.
+fn cost(docket: Docket, dates: Dates) -> (Int, Int) {
+  closures = standing(docket, dates)
+  days = Set.of(closures.flat_map(closure => days_of(closure))).keys()
+  meters = days.sum(day => detour(docket.town, closed_on(closures, day)).0)
+  (meters, days.sum(day => closed_on(closures, day).size))
+}
+
+// This job and those that overlap it, directly or through each other, leaving out any longer ones.
+fn group_of(docket: Docket, dates: Dates, job: Size, closure: Closure) -> List<(Size, Closure)> {
+  var group: List<(Size, Closure)> = [(job, closure)]
+  for _ in dates {
+    for other, request in docket.requests {
+      theirs = dates[other] else continue
+      overlaps = group.any(((_, ours)) => ours.first <= theirs.last and theirs.first <= ours.last)
+      if overlaps and request.days <= docket.requests[job].days {
+        _ = group.push_unique((other, theirs))
+      }
+    }
+  }
+
+  group
+}
+
+// Fails the test if these jobs could all start earlier by the same number of days, at no more cost.
+fn expect_no_needless_wait(docket: Docket, dates: Dates, group: [(Size, Closure)]) {
+  var sooner = copy dates
+  for days in 1..Int.max_value() {
+    for (job, closure) in group {
+      if closure.first - days < docket.requests[job].earliest { return }
+      sooner[job] = Closure { ..closure, first: closure.first - days, last: closure.last - days }
+    }
+
+    expect not keeps_rules(docket, sooner) or cost(docket, sooner) > cost(docket, dates)
+  }
+}
+
+// Fails the test unless the dates keep all seven rules in NOTES.md.
 pub fn expect_every_rule(docket: Docket, dates: Dates) {
   expect keeps_rules(docket, dates)
 
@@ -160,6 +197,12 @@ pub fn expect_every_rule(docket: Docket, dates: Dates) {
     others[job] = none
     expect dates[job]
       == cheapest(docket.town, Int(docket.weekly_detour_limit), standing(docket, others), request)
+  }
+
+  for job, granted in dates {
+    if granted is some(closure) {
+      expect_no_needless_wait(docket, dates, group_of(docket, dates, job, closure))
+    }
   }
 
   before = old_dates(docket)

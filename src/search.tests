@@ -1,6 +1,6 @@
 import ./model
 import ./office { old_dates }
-import ./permits { Request }
+import ./permits { Permit, Request }
 import ./planner { default_rounds }
 import ./samples { closed_in_march, march, millbrook }
 import ./samples { hill_road, hospital_road, mill_bridge, north_bridge, quarry_lane }
@@ -70,6 +70,26 @@ test "jobs with no deadline don't creep back from the far future a day at a time
 
   expect found(requests, default_rounds)
     .all(granted => granted is some(closure) and closure.last <= march(162))
+}
+
+test "with no deadlines, the work is still done as soon as taking turns would do it" {
+  var rng = random.new(3)
+  for _ in 0..40 {
+    // The permit lasts for a week, or until further notice.
+    last = if rng.chance(0.5) { march(14) } else { calendar.last_day }
+    closure = Closure { street: rng.below(8), first: march(8), last }
+    requests = List.filled_by(rng.between(3, 25), _ => Request {
+      ..with_no_deadline(rng.below(8), rng.between(1, 4), rng.between(1, 200)),
+      latest: calendar.last_day - rng.between(7, 1000),
+    })
+
+    docket = Docket { ..millbrook(), issued: [Permit { id: "P", closure }], requests }
+    dates = find_dates(docket, old_dates(docket), default_rounds)
+
+    // Once every window is open, a job never needs more than its own days and a quiet week or two.
+    all_done = march(200) + requests.sum(request => request.days + 14)
+    expect dates.filter_map(granted => granted).all(granted => granted.last <= all_done)
+  }
 }
 
 test "crowded dockets get the best dates that any combination gives" {
