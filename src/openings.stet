@@ -2,6 +2,7 @@
 import ./calendar { Day, monday_of }
 import ./detours { Meter }
 import ./permits { Closure, Request }
+import ./shifts
 import ./timeline { Timeline }
 
 pub type Openings {
@@ -20,34 +21,18 @@ pub fn Openings.new(request: Request, others: [Closure], weekly_limit: i128) -> 
   Openings {
     request,
     weekly_limit,
-    starts: starts_worth_trying(request, nearby + [window]),
+    starts: starts_worth_trying(request, nearby),
     without_job: Timeline(nearby),
     with_job: Timeline(nearby + [window]),
   }
 }
 
-// A window may be years long. Suppose that a job's two ends are both more than a fortnight from any
-// change in the closures. It then also fits a week earlier and a week later, and one of those is at
-// least as good. So only the starts that put one of its ends near a change need to be tried.
-fn starts_worth_trying(request: Request, closures: [Closure]) -> List<Day> {
+fn starts_worth_trying(request: Request, others: [Closure]) -> List<Day> {
   if not request.can_start_on(request.earliest) { return [] }
 
-  var anchors = List<Int>(), starts = List<Day>(), untried: Int = request.earliest
-  for closure in closures {
-    for change in [closure.first, closure.last + 1] {
-      anchors.extend([change, change - request.days])
-    }
-  }
-
-  anchors.sort()
-  for anchor in anchors {
-    for start in max(untried, anchor - 14)..=min(anchor + 14, Int(request.last_start())) {
-      starts.push(start)
-      untried = start + 1
-    }
-  }
-
-  starts
+  soonest = request.closure_from(request.earliest)
+  spare_days = request.latest - soonest.last
+  shifts.worth_trying([soonest], others, 0, spare_days).map(shift => soonest.first + shift)
 }
 
 // What the job adds to the detours if it starts on this day. That's none if it would cut off a

@@ -11,6 +11,8 @@ pub spec fn is_open(closures: [Closure], street: Int, day: Int) -> Bool {
   }
 }
 
+pub fn Closure.days(self) -> Int { @last - @first + 1 }
+
 pub fn Closure.is_shared_with(self, other: Closure) -> Bool {
   @street == other.street and @first <= other.last and other.first <= @last
 }

@@ -5,6 +5,7 @@ import ./calendar
 import ./detours { Meter }
 import ./openings { Openings }
 import ./permits { Closure, Dates, Docket }
+import ./shifts
 import ./timeline { Timeline }
 
 // Lower is better, and each field only settles the ties of those above it.
@@ -63,11 +64,40 @@ fn Search.move_to_cheapest(edit self, job: Size) {
   @dates[job] = @openings(job).cheapest(edit @meter)
 }
 
-// Moves one job at a time until none can do better, and none that's left out can get in.
+// Moves these jobs earlier by the same number of days, as far as it can for a better score. Jobs
+// that overlap are often cheaper together, so that none of them would gain by going alone.
+fn Search.bring_forward(edit self, group: [Size]) {
+  closures = group.map(job => @dates[job] else panic("a group's jobs have dates"))
+  var least_wait = Int.max_value()
+  for at, job in group {
+    least_wait = min(least_wait, closures[at].first - @docket.requests[job].earliest)
+  }
+
+  if least_wait == 0 { return }
+
+  before = @score()
+  saved = @dates
+  for job in group { @dates[job] = none }
+  for shift in shifts.worth_trying(closures, @docket.closures_with(@dates), -least_wait, -1) {
+    for at, job in group {
+      @try_dates(job, @docket.requests[job].closure_from(closures[at].first + shift))
+      if @dates[job] is none { break }
+    }
+
+    if @score() < before { return }
+    for job in group { @dates[job] = none }
+  }
+
+  @dates = saved
+}
+
+// Moves one job or one group at a time until none can do better, and no job that's left out can get
+// in.
 fn Search.settle(edit self) {
   loop {
     before = @score()
     for job in 0..@dates.size { @move_to_cheapest(job) }
+    for group in shifts.overlapping_groups(@dates) { @bring_forward(group) }
     if @score() >= before { return }
   }
 }

@@ -54,8 +54,12 @@ test "jobs with no deadline that are cheaper together don't wait for years" {
     with_no_deadline(hospital_road, 3, 3),
   ]
 
-  expect found(requests, default_rounds)
-    .all(granted => granted is some(closure) and closure.last <= march(14))
+  // A day earlier, all of their 6,500 meters would fall in one week, which is over the limit.
+  expect found(requests, default_rounds) == [
+    closed_in_march(mill_bridge, 12, 15),
+    closed_in_march(mill_bridge, 12, 12),
+    closed_in_march(hospital_road, 12, 14),
+  ]
 }
 
 test "jobs with no deadline don't creep back from the far future a day at a time" {
@@ -89,6 +93,26 @@ test "with no deadlines, the work is still done as soon as taking turns would do
     // Once every window is open, a job never needs more than its own days and a quiet week or two.
     all_done = march(200) + requests.sum(request => request.days + 14)
     expect dates.filter_map(granted => granted).all(granted => granted.last <= all_done)
+  }
+}
+
+test "every rule holds in windows that are long enough for shifts to be skipped" {
+  set_time_limit(120s)
+  var rng = random.new(4)
+  for _ in 0..60 {
+    first = rng.between(1, 150)
+    closure = closed_in_march(rng.below(8), first, first + rng.below(90))
+    docket = Docket {
+      ..millbrook(),
+      weekly_detour_limit: u64(rng.between(4000, 14_000)),
+      issued: [Permit { id: "P", closure }],
+      requests: List.filled_by(5, _ => {
+        street = [hospital_road, mill_bridge, hill_road][rng.below(3)]
+        in_march(street, rng.between(1, 5), rng.between(1, 60), 250)
+      }),
+    }
+
+    model.expect_every_rule(docket, find_dates(docket, old_dates(docket), rounds: 30))
   }
 }
 
