@@ -4,6 +4,7 @@ import ./permits { Permit, Request }
 import ./planner { default_rounds }
 import ./samples { closed_in_march, march, millbrook }
 import ./samples { hill_road, hospital_road, mill_bridge, north_bridge, quarry_lane }
+import ./town { Street }
 
 fn in_march(street: Size, days: Int, earliest: Int, latest: Int) -> Request {
   Request { id: "R", street, days, earliest: march(earliest), latest: march(latest) }
@@ -114,6 +115,31 @@ test "every rule holds in windows that are long enough for shifts to be skipped"
 
     model.expect_every_rule(docket, find_dates(docket, old_dates(docket), rounds: 30))
   }
+}
+
+// Jobs in the first three weeks of March that are in nobody's way, as they're on a street that
+// leads nowhere.
+fn with_bystanders(docket: Docket, count: Size) -> Docket {
+  var busier = docket
+  street = docket.town.streets.size
+  busier.town.streets.push(Street { name: "Loop", from: 0, to: 0, meters: 1 })
+  for number in 0..count {
+    busier.requests.push(in_march(street, 1, 1 + number % 21, 21))
+  }
+
+  busier
+}
+
+test "a job isn't turned down for offering more dates" {
+  // Quarry Lane can only close before the permit begins, and only if the other job makes way.
+  latest = each(march(21), calendar.last_day)
+  closure = Closure { street: hill_road, first: march(22), last: calendar.last_day }
+  quarry = Request { id: "R", street: quarry_lane, days: 14, earliest: march(1), latest }
+  requests: List<Request> = [in_march(hill_road, 5, 8, 21), quarry]
+  docket = Docket { ..millbrook(), issued: [Permit { id: "P", closure }], requests }
+  busy = with_bystanders(docket, 100)
+  expect find_dates(busy, old_dates(busy), default_rounds).first_items(2)
+    == [closed_in_march(hill_road, 15, 19), closed_in_march(quarry_lane, 1, 14)]
 }
 
 test "crowded dockets get the best dates that any combination gives" {
