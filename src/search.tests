@@ -1,3 +1,4 @@
+import ./calendar { Day }
 import ./model
 import ./office { old_dates }
 import ./permits { Permit, Request }
@@ -140,6 +141,50 @@ test "a job isn't turned down for offering more dates" {
   busy = with_bystanders(docket, 100)
   expect find_dates(busy, old_dates(busy), default_rounds).first_items(2)
     == [closed_in_march(hill_road, 15, 19), closed_in_march(quarry_lane, 1, 14)]
+}
+
+// Permits that close Hill Road and Mill Bridge from `first` to `last`, in up to a dozen stages.
+fn blocking(edit rng: random.Rng, first: Day, last: Day) -> List<Permit> {
+  var permits = List<Permit>()
+  stage = (last - first) / rng.between(1, 12) + 1
+  for day in first..=last by stage {
+    for street in [hill_road, mill_bridge] {
+      closure = Closure { street, first: day, last: min(day + stage - 1, last) }
+      permits.push(Permit { id: "P", closure })
+    }
+  }
+
+  permits
+}
+
+test "days that the issued permits rule out cost no job its place, however many there are" {
+  set_time_limit(120s)
+  var rng = random.new(5)
+  for _ in 0..40 {
+    first = march(0) - 10.pow(rng.between(1, 5))
+    last = march(22) + 10.pow(rng.between(1, 6))
+    issued = blocking(edit rng, first, march(0)) + blocking(edit rng, march(22), last)
+
+    // Quarry Lane and North Bridge can only close in the three weeks between those permits.
+    var usable = List<Request>(), offered = List<Request>()
+    for (street, other_way) in [(hill_road, quarry_lane), (mill_bridge, north_bridge)] {
+      in_the_way = in_march(street, rng.between(1, 5), rng.between(4, 10), 21)
+      blocked = in_march(other_way, rng.between(11, 18), 1, 21)
+      usable.extend([in_the_way, blocked])
+      offered.extend([in_the_way, Request { ..blocked, earliest: first, latest: last }])
+    }
+
+    docket = Docket {
+      town: millbrook().town,
+      weekly_detour_limit: 99_999,
+      issued,
+      requests: offered,
+    }
+
+    busy = with_bystanders(docket, 60)
+    expect find_dates(busy, old_dates(busy), default_rounds).count(granted => granted is none)
+      == model.optimum(docket.town, 99_999, [], usable).0
+  }
 }
 
 test "crowded dockets get the best dates that any combination gives" {
