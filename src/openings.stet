@@ -1,4 +1,5 @@
 // Where one job can go, while the other closures stay where they are.
+import random { Rng }
 import ./calendar { Day, monday_of }
 import ./detours { Meter }
 import ./permits { Closure, Request }
@@ -59,6 +60,14 @@ pub fn Openings.added_meters(self, edit meter: Meter, start: Day) -> i128? {
 
 pub fn Openings.has_any(self, edit meter: Meter) -> Bool {
   @starts.any(start => @added_meters(edit meter, start) is not none)
+}
+
+// Dates on which the job fits, chosen at random.
+pub fn Openings.draw(self, edit meter: Meter, edit rng: Rng) -> Closure? {
+  var starts = copy @starts
+  rng.shuffle(edit starts)
+  start = try starts.first_where(each => @added_meters(edit meter, each) is not none)
+  @request.closure_from(start)
 }
 
 // The job's days on which no other job has its street closed anyway.

@@ -54,6 +54,11 @@ fn Search.openings(self, job: Size) -> Openings {
   Openings(@docket.requests[job], @docket.closures_with(@dates), @docket.weekly_detour_limit)
 }
 
+// Where the job could go if it were the only request.
+fn Search.openings_alone(self, job: Size) -> Openings {
+  Openings(@docket.requests[job], @docket.closures_with([]), @docket.weekly_detour_limit)
+}
+
 // Gives a job that has no dates these ones, if they fit.
 fn Search.try_dates(edit self, job: Size, closure: Closure) {
   if @openings(job).added_meters(edit @meter, closure.first) is not none { @dates[job] = closure }
@@ -143,11 +148,11 @@ fn Search.neighbors(edit self, job: Size) -> List<Size> {
 }
 
 // Makes a change that `settle` can't, as it takes several moves that only pay off together. One job
-// is pushed in at random dates, and those around it choose again. The result may be worse.
+// is pushed in at random dates that the issued permits allow, and those around it choose again. The
+// result may be worse.
 fn Search.shake(edit self, job: Size) {
-  request = @docket.requests[job]
-  start = @rng.between(request.earliest, Int(request.last_start()))
-  var movers = @push_in(job, request.closure_from(start))
+  closure = @openings_alone(job).draw(edit @meter, edit @rng) else panic("the job fits by itself")
+  var movers = @push_in(job, closure)
   for other in @neighbors(job) { _ = movers.push_unique(other) }
 
   @rng.shuffle(edit movers)
@@ -155,16 +160,10 @@ fn Search.shake(edit self, job: Size) {
   for other in movers + [job] { @move_to_cheapest(other) }
 }
 
-// Whether the job would fit if it were the only request.
-fn Search.is_possible(edit self, job: Size) -> Bool {
-  alone = Openings(@docket.requests[job], @docket.closures_with([]), @docket.weekly_detour_limit)
-  alone.has_any(edit @meter)
-}
-
 fn Search.improve(edit self, rounds: Size) {
   var possible = List<Size>()
   for job in 0..@dates.size {
-    if @is_possible(job) { possible.push(job) }
+    if @openings_alone(job).has_any(edit @meter) { possible.push(job) }
   }
 
   var best = @score()
