@@ -187,6 +187,11 @@ test "days that the issued permits rule out cost no job its place, however many 
   }
 }
 
+test "a job of two million days is placed at once" {
+  expect found([with_no_deadline(mill_bridge, 2_000_000, 1)], default_rounds)
+    == [closed_in_march(mill_bridge, 1, 2_000_000)]
+}
+
 test "crowded dockets get the best dates that any combination gives" {
   set_time_limit(120s)
   town = millbrook().town
