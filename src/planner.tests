@@ -1,3 +1,5 @@
+import random
+import ./calendar { last_day }
 import ./model
 import ./office { StreetMap, old_dates }
 import ./permits { Permit, Request }
@@ -25,6 +27,26 @@ test "every rule in the notes holds, by the model" (small: SmallDocket) {
   }
 
   model.expect_every_rule(docket, planned(docket))
+}
+
+// From a day to thousands of years, with each number of digits as likely as the next.
+fn draw_span(edit rng: random.Rng) -> Int { rng.between(1, 10.pow(rng.between(1, 6))) }
+
+test "jobs, windows and permits of any length are planned within the step limit" {
+  var rng = random.new(1)
+  for _ in 0..30 {
+    first = draw_span(edit rng)
+    closure = Closure { street: rng.below(8), first, last: first + draw_span(edit rng) }
+    requests = List.filled_by(rng.between(1, 8), _ => {
+      (earliest, days) = (draw_span(edit rng), draw_span(edit rng))
+      latest = min(earliest + days + draw_span(edit rng), last_day)
+      Request { id: "R", street: rng.below(8), days, earliest, latest }
+    })
+
+    issued: List<Permit> = [Permit { id: "P", closure }]
+    limit = u64(rng.between(3000, 20_000))
+    expect planned(Docket { ..millbrook(), weekly_detour_limit: limit, issued, requests }) succeeds
+  }
 }
 
 test "issued permits that cut off a neighborhood are reported, and not moved" {
