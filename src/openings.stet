@@ -40,8 +40,8 @@ fn starts_worth_trying(request: Request, others: [Closure]) -> List<Day> {
 // neighborhood, or add to a week that then exceeds the limit.
 pub fn Openings.added_meters(self, edit meter: Meter, start: Day) -> i128? {
   closure = @request.closure_from(start)
-  var total: i128 = 0
-  for monday in monday_of(closure.first)..=closure.last by 7 {
+  var total: i128 = 0, monday: Int = monday_of(closure.first)
+  while monday <= closure.last {
     first = max(monday, closure.first)
     last = min(monday + 6, closure.last)
     during = meter.total(@with_job, first, last)
@@ -52,7 +52,11 @@ pub fn Openings.added_meters(self, edit meter: Meter, start: Day) -> i128? {
       return none
     }
 
-    total += added
+    // The job's whole weeks are all alike until something changes, so one stands for the rest.
+    alike_until = min(@without_job.next_change(first), closure.last + 1)
+    weeks = if first == monday { max((alike_until - monday) / 7, 1) } else { 1 }
+    total += added * weeks
+    monday += 7 * weeks
   }
 
   total

@@ -132,6 +132,12 @@ proof fn holds_between_changes(timeline: Timeline, closures: [Closure], day: Int
   claim are_closed_on(timeline.streets_on(day), closures, day)
 }
 
+// The first day after this one on which the closed streets may change, or the end of time.
+pub fn Timeline.next_change(self, day: Int) -> Int {
+  at = @stretches.partition_point(stretch => stretch.first <= day)
+  @stretches.get(at)?.first else Int.max_value()
+}
+
 // Splits the days from `first` to `last` wherever the closures change. `visit` gets each part's
 // closed streets, and its number of days.
 pub fn Timeline.each_part<E>(self, first: Int, last: Int, visit: fn([Size], Int) fails E) {
