@@ -49,6 +49,13 @@ test "jobs, windows and permits of any length are planned within the step limit"
   }
 }
 
+test "thousands of neighborhoods behind the bridges are planned for within the step limit" {
+  var docket = Docket { ..millbrook(), weekly_detour_limit: u64.max_value() }
+  riverside = docket.town.neighborhoods[0]
+  docket.town.neighborhoods.grow_by(10_000, riverside)
+  expect planned(docket) == planned(millbrook())
+}
+
 test "issued permits that cut off a neighborhood are reported, and not moved" {
   var docket = millbrook()
   docket.issued.push(Permit { id: "P-8", closure: closed_in_march(quarry_lane, 12, 20) })
