@@ -9,8 +9,8 @@ import ./town { Town }
 
 // What closures cost the neighborhoods, on one day or over several.
 pub data Detour {
-  meters: i128 = 0,  // This leaves out the neighborhoods that are cut off.
-  cut_off: List<Size> = [],
+  meters: i128 = 0,          // This leaves out the neighborhoods that are cut off.
+  cut_off: List<Size> = [],  // These are in order.
 }
 
 pub type Meter {
@@ -91,9 +91,11 @@ pub fn Meter.total(edit self, timeline: Timeline, first: Int, last: Int) -> Deto
     spec day += days
     daily = @daily(streets)
     total.meters += daily.meters * days
-    for neighborhood in daily.cut_off { _ = total.cut_off.push_unique(neighborhood) }
+    total.cut_off.extend(daily.cut_off)
   })
 
+  total.cut_off.sort()
+  total.cut_off.dedup()
   total
 }
 

@@ -124,7 +124,7 @@ fn issued_permits(docket: Docket) -> Text {
 }
 
 pub fn neighborhood_names(docket: Docket, neighborhoods: [Size]) -> Text {
-  neighborhoods.sorted().map(position => docket.town.neighborhoods[position].name).join(", ")
+  neighborhoods.map(position => docket.town.neighborhoods[position].name).join(", ")
 }
 
 fn detour_text(docket: Docket, detour: Detour) -> Text {
