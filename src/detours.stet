@@ -20,6 +20,8 @@ pub type Meter {
 }
 
 pub fn Meter.new(town: Town) -> Meter {
+  claim if succeeds { result.measured.is_empty() }
+
   Meter { street_map: StreetMap.load(town), neighborhood_count: town.neighborhoods.size }
 }
 

@@ -82,6 +82,15 @@ claim before io.write_stdout(text) {
   }
 }
 
+// Both versions work on the docket that was read, and the report compares with the old one's dates.
+claim before planner.plan(planned, _, _) {
+  any input.read_docket(_) returned docket { planned == docket }
+}
+
+claim before report.report(schedule, compared) {
+  any office.old_dates(docket) returned dates { docket == schedule.docket and dates == compared }
+}
+
 // Python only ever measures the town that was read.
 claim before office.StreetMap.load(town) {
   any input.read_docket(_) returned docket { town == docket.town }
@@ -90,6 +99,7 @@ claim before office.StreetMap.load(town) {
 claim never uses Stdout except [io.write_stdout, cli.read, cli.report]
 
 fn main() -> u8 {
+  claim run called or cli.read failed _
   claim if run called { (result == 0) == (io.write_stdout returned _) }
   claim not run called or result != 1 or planner.plan failed planner.AlreadyCutOff { .. }
   claim if planner.plan failed planner.AlreadyCutOff { .. } { result == 1 or result == 3 }

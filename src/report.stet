@@ -11,8 +11,24 @@ import ./timeline { Timeline }
 type Row = List<Text>
 
 pub fn report(schedule: Schedule, old_dates: Dates) -> Text {
+  // It has all six tables, and each one is about this schedule and these old dates.
   claim if succeeds {
     any proposed_dates(shown) returned table { shown == schedule and result.starts_with(table) }
+      and any issued_permits(shown) returned table {
+        shown == schedule.docket and result.contains(table)
+      }
+      and any weekly_detours(shown, compared, _) returned table {
+        shown == schedule and compared == old_dates and result.contains(table)
+      }
+      and any placed_only_by_new(shown, compared) returned table {
+        shown == schedule and compared == old_dates and result.contains(table)
+      }
+      and any placed_only_by_old(shown, compared, _) returned table {
+        shown == schedule and compared == old_dates and result.contains(table)
+      }
+      and any placed_by_neither(shown, compared, _) returned table {
+        shown == schedule and compared == old_dates and result.contains(table)
+      }
   }
 
   var meter = Meter(schedule.docket.town)
@@ -200,6 +216,7 @@ fn weekly_totals(
 }
 
 fn weekly_detours(schedule: Schedule, old_dates: Dates, edit meter: Meter) -> Text {
+  claim if succeeds { weekly_totals returned _ }
   claim before weekly_totals(issued, proposed, granted, _) {
     issued == schedule.docket.closures_with([])
       and proposed == schedule.docket.closures_with(schedule.dates)
