@@ -10,7 +10,17 @@
   the extra meters from each neighborhood to the hospital, added up over the days from Monday to
   Sunday. Every neighborhood counts the same, whatever its size.
 - **What if the issued permits already cut off a neighborhood?** Rules 1 and 3 can't both hold, so no
-  dates are proposed at all, and the command names the day and the neighborhood.
+  dates are proposed at all, and the command names the day and the neighborhood. That's so even for
+  a permit that ended years before any request's window. Should it warn, and schedule the rest?
+- **Which permits should that message name?** Here, every one that's in force on the first such day,
+  even if it isn't part of the cause. It could name only a set that's enough to cut the neighborhood
+  off, though there may be several such sets.
+- **How long may a job be made to wait?** Here, to the end of its window, for any saving in detour or
+  in days of closed streets. So a job with no deadline waits years to share a later permit's closure.
+  One that no full week has room for, beside a permit that never ends, may get the calendar's last
+  week, which is short. Should there be a longest wait, or a smallest saving?
+- **Should names that look alike be refused?** Here, names are compared exactly. So "gas" and "gas "
+  are two jobs that print the same, and "Market " is a new junction that isn't joined to "Market".
 - **Are there one-way streets?** Here, no. Every street runs both ways between two junctions, and a
   job closes the whole of one street.
 
@@ -21,8 +31,8 @@
 4. New jobs never take a week's detours over the limit, or add to a week that's already over it.
 5. A job isn't turned down if there are dates on which it fits beside the rest.
 6. If the old module's dates keep rules 1 to 4, at least as many jobs are placed as it placed.
-7. No job waits for nothing. Neither one job, nor a group that overlap each other, could start earlier
-   and keep rules 1 to 4, without more detour or more days of closed streets.
+7. No job waits for nothing. If one job, or a whole group that overlap each other, started some days
+   earlier, that would break one of rules 1 to 4, or add detour or days of closed streets.
 
 ## Other rules
 - Days are calendar days, so a job runs through weekends and holidays.
@@ -31,10 +41,8 @@
 - Any number of jobs may share a street's closure, with each other or with an issued permit. They may
   overlap only in part, and a shared day's detour counts once.
 - A job that's longer than its window is turned down, and the rest are still scheduled.
-- Names are compared exactly. Streets and neighborhoods each need their own names, and no two permits
-  or requests may have the same id. A junction exists if a street ends there.
+- Streets and neighborhoods each need their own names, and no two permits or requests may have the
+  same id. A junction exists if a street ends there.
 - Dates run from the year 1 to 9999, and a street is from 1 to 4,294,967,295 meters long.
 - The weekly table lists each week in which either version has something closed.
-- If the issued permits cut off a neighborhood, the message gives the first such day, and names every
-  permit that's in force on it, even one that isn't part of the cause.
 - The same input and `--rounds` always give the same dates.
