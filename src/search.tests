@@ -192,6 +192,22 @@ test "a job of two million days is placed at once" {
     == [closed_in_march(mill_bridge, 1, 2_000_000)]
 }
 
+test "years of expired permits don't hold up the groups that are brought forward" {
+  var rng = random.new(6)
+  issued = List.filled_by(16_000, age => Permit {
+    id: "P",
+    closure: closed_in_march(hill_road, -age, -age),
+  })
+
+  requests = List.filled_by(200, _ => {
+    earliest = rng.between(8, 1000)
+    in_march(rng.below(8), rng.between(1, 15), earliest, earliest + 400)
+  })
+
+  docket = Docket { ..millbrook(), weekly_detour_limit: 20_000, issued, requests }
+  expect find_dates(docket, old_dates(docket), rounds: 0).all(granted => granted is not none)
+}
+
 test "crowded dockets get the best dates that any combination gives" {
   set_time_limit(120s)
   town = millbrook().town
