@@ -1,4 +1,4 @@
-// Where one job can go, while the other closures stay where they are.
+// Where one job or one group of jobs can go, while the other closures stay where they are.
 import random { Rng }
 import ./calendar { Day, monday_of }
 import ./detours { Meter }
@@ -97,4 +97,46 @@ pub fn Openings.cheapest(self, edit meter: Meter) -> Closure? {
   }
 
   best
+}
+
+// The meters and the days of closed streets that these closures add, or none if they don't fit.
+fn added_by(
+  closures: [Closure],
+  others: [Closure],
+  weekly_limit: i128,
+  edit meter: Meter,
+) -> (i128, Int)? {
+  var standing = copy others, meters: i128 = 0, days = 0
+  for closure in closures {
+    Closure { street, first, last } = closure
+    request = Request { id: "", street, days: closure.days(), earliest: first, latest: last }
+    openings = Openings(request, standing, weekly_limit)
+    meters += try openings.added_meters(edit meter, first)
+    days += openings.unshared_days(first)
+    standing.push(closure)
+  }
+
+  (meters, days)
+}
+
+// The lowest shift, from `-most_days` to 0, at which the whole group fits and adds no more than
+// now.
+pub fn earliest_shift(
+  group: [Closure],
+  most_days: Int,
+  others: [Closure],
+  weekly_limit: i128,
+  edit meter: Meter,
+) -> Int {
+  reach = group.map(closure => Closure { ..closure, first: closure.first - most_days })
+  nearby = others.filter(other => reach.any(closure => closure.shares_a_week_with(other)))
+
+  // It fits where it is, unless Python finds that reopening a street can lengthen a detour.
+  now = added_by(group, nearby, weekly_limit, edit meter) else return 0
+  for shift in shifts.worth_trying(group, nearby, -most_days, -1) {
+    added = added_by(group.map(closure => closure.shifted(shift)), nearby, weekly_limit, edit meter)
+    if added is some(sooner) and sooner <= now { return shift }
+  }
+
+  0
 }

@@ -13,6 +13,10 @@ pub spec fn is_open(closures: [Closure], street: Int, day: Int) -> Bool {
 
 pub fn Closure.days(self) -> Int { @last - @first + 1 }
 
+pub fn Closure.shifted(self, days: Int) -> Closure {
+  Closure { street: @street, first: @first + days, last: @last + days }
+}
+
 pub fn Closure.is_shared_with(self, other: Closure) -> Bool {
   @street == other.street and @first <= other.last and other.first <= @last
 }

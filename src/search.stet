@@ -3,7 +3,7 @@
 import random
 import ./calendar
 import ./detours { Meter }
-import ./openings { Openings }
+import ./openings { Openings, earliest_shift }
 import ./permits { Closure, Dates, Docket }
 import ./shifts
 import ./timeline { Timeline }
@@ -69,8 +69,8 @@ fn Search.move_to_cheapest(edit self, job: Size) {
   @dates[job] = @openings(job).cheapest(edit @meter)
 }
 
-// Moves these jobs earlier by the same number of days, as far as it can for a better score. Jobs
-// that overlap are often cheaper together, so that none of them would gain by going alone.
+// Moves these jobs earlier by the same number of days, as far as it can at no more cost. Jobs that
+// overlap are often cheaper together, so that none of them would gain by going alone.
 fn Search.bring_forward(edit self, group: [Size]) {
   closures = group.map(job => @dates[job] else panic("a group's jobs have dates"))
   var least_wait = Int.max_value()
@@ -80,20 +80,10 @@ fn Search.bring_forward(edit self, group: [Size]) {
 
   if least_wait == 0 { return }
 
-  before = @score()
-  saved = @dates
   for job in group { @dates[job] = none }
-  for shift in shifts.worth_trying(closures, @docket.closures_with(@dates), -least_wait, -1) {
-    for at, job in group {
-      @try_dates(job, @docket.requests[job].closure_from(closures[at].first + shift))
-      if @dates[job] is none { break }
-    }
-
-    if @score() < before { return }
-    for job in group { @dates[job] = none }
-  }
-
-  @dates = saved
+  others = @docket.closures_with(@dates)
+  shift = earliest_shift(closures, least_wait, others, @docket.weekly_detour_limit, edit @meter)
+  for at, job in group { @dates[job] = closures[at].shifted(shift) }
 }
 
 // Moves one job or one group at a time until none can do better, and no job that's left out can get

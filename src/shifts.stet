@@ -35,8 +35,9 @@ fn changes(closures: [Closure]) -> List<Int> {
 // least as good. So only the shifts that put an end near a change or a limit need to be tried.
 pub fn worth_trying(moving: [Closure], others: [Closure], low: Int, high: Int) -> List<Int> {
   var anchors: List<Int> = [low, high], shifts = List<Int>(), untried = low
-  for end in changes(moving) {
-    for change in changes(others) { anchors.push(change - end) }
+  ends = changes(moving)
+  for change in changes(others) {
+    for end in ends { anchors.push(change - end) }
   }
 
   anchors.sort()
