@@ -182,3 +182,43 @@ test "all that's printed is the model's, on dockets that reach each part of it" 
     expect outputs.count(output => output.contains(part)) >= 5
   }
 }
+
+// Millbrook's streets, with these permits and requests.
+fn millbrook_with(issued: [Text], requests: [Text]) -> List<u8> {
+  lists = `"issued": [` + issued.join(", ") + `], "requests": [` + requests.join(", ") + "]}"
+  concat([millbrook.cut_bytes(`"issued"`).0, lists])
+}
+
+fn permit(id: Str, street: Str, first_day: Str, last_day: Str) -> Text {
+  """
+    \{"id": "{id}", "street": "{street}", "first_day": "{first_day}", "last_day": "{last_day}"}
+    """
+}
+
+fn request(id: Str, street: Str, days: Int, earliest: Str, latest: Str) -> Text {
+  """
+    \{"id": "{id}", "street": "{street}", "days": {days},
+    "earliest": "{earliest}", "latest": "{latest}"}
+    """
+}
+
+fn deck() -> Text {
+  request("deck", "Mill Bridge", 3, "2027-03-03", "2027-03-28")
+}
+
+test "the message for a cut-off leaves out the permits that it would happen without"
+    with scenarios {
+  // Either North Bridge or River Walk would do. The bridge is listed first, so it's set aside.
+  issued = [
+    permit("P1", "North Bridge", "2027-03-08", "2027-03-12"),
+    permit("P2", "High Street", "2027-03-08", "2027-03-12"),
+    permit("P3", "Mill Bridge", "2027-03-10", "2027-03-11"),
+    permit("P4", "River Walk", "2027-03-09", "2027-03-10"),
+    permit("P5", "Mill Bridge", "2027-03-10", "2027-03-19"),
+  ]
+
+  with_tool(() => {
+    expect run_command("-", input: millbrook_with(issued, [deck()]))
+      == failure(1, "on 2027-03-10, the issued permits (P3, P4, P5) already cut off Riverside")
+  })
+}
