@@ -61,6 +61,19 @@ pub fn draw_docket(edit rng: Rng) -> Docket {
   Docket { town, weekly_detour_limit: u64(rng.below(40)), issued, requests }
 }
 
+// Permits that nearly always cut off a neighborhood, since they all begin within two days. There's
+// often more than one set of streets to blame.
+pub fn draw_blocked_docket(edit rng: Rng) -> Docket {
+  town = draw_town(edit rng)
+  issued = draw_names(edit rng, "P", rng.between(4, 12)).map(id => {
+    first = march(if rng.chance(0.8) { 1 } else { 2 })
+    street = rng.below(town.streets.size)
+    Permit { id, closure: Closure { street, first, last: first + rng.below(2) } }
+  })
+
+  Docket { town, weekly_detour_limit: 0, issued, requests: [] }
+}
+
 fn json_object(fields: [(Str, Text)]) -> Text {
   "\{{fields.map(((name, value)) => "{json.quote(name)}: {value}").join(", ")}}"
 }

@@ -2,9 +2,9 @@
 import random
 import sim
 import server/scenarios { CommandResult, run_command }
-import ./drawn { docket_json, draw_docket }
+import ./drawn { docket_json, draw_blocked_docket, draw_docket }
 import ./model
-import ./model_report { expected_cut_off, expected_report, printed_dates }
+import ./model_report { expect_fair_blame, expected_cut_off, expected_report, printed_dates }
 import ./office { Office, StreetMap }
 
 const millbrook: [u8] = embed "../examples/millbrook.json"
@@ -134,6 +134,7 @@ test "--rounds sets how hard the search tries" with scenarios {
 // Runs the command on a docket, and judges all that it prints by the model. Returns that text.
 fn judged_output(docket: Docket, rounds: Int) -> Text {
   outcome = run_command("--rounds {rounds} -", input: docket_json(docket))
+  expect_fair_blame(docket, outcome.stderr)
   if expected_cut_off(docket) is some(message) {
     expect outcome == failure(1, message)
     return outcome.stderr
@@ -181,6 +182,16 @@ test "all that's printed is the model's, on dockets that reach each part of it" 
   ] {
     expect outputs.count(output => output.contains(part)) >= 5
   }
+}
+
+test "the permits that are blamed are enough, and none of their streets is spare" with scenarios {
+  var rng = random.new(2), outputs = List<Text>()
+  with_tool(
+    () => for _ in 0..200 {
+      outputs.push(judged_output(draw_blocked_docket(edit rng), 0))
+    }
+  )
+  expect outputs.count(output => output.contains("already cut off")) >= 100
 }
 
 // Millbrook's streets, with these permits and requests.

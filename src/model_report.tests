@@ -38,6 +38,35 @@ fn cut_off_on(docket: Docket, closures: [Closure], day: Int) -> List<Size> {
   detour(docket.town, closed_on(closures, day)).1
 }
 
+// The permits on the streets that remain, once each that makes no difference is set aside in turn.
+fn blamed_ids(docket: Docket, day: Int) -> List<Text> {
+  closed = closed_on(standing(docket, []), day)
+  var set_aside = List<Size>()
+  for street in closed {
+    still_closed = closed.filter(other => other != street and not set_aside.has(other))
+    if detour(docket.town, still_closed).1 == detour(docket.town, closed).1 {
+      set_aside.push(street)
+    }
+  }
+
+  docket.issued
+    .filter(permit => days_of(permit.closure).has(day) and not set_aside.has(permit.closure.street))
+    .map(permit => permit.id)
+}
+
+// Fails the test unless the streets of the permits that a message names are enough to cut off its
+// neighborhoods, and with any one of them open they aren't.
+pub fn expect_fair_blame(docket: Docket, message: Str) {
+  (_, some(rest)) = message.cut('(') else return
+  ids = rest.cut(')').0.split_text(", ").map(id => copy id)
+  names = message.trim_end().cut_text(" cut off ").1 else panic("no neighborhoods")
+  streets = docket.issued.filter(permit => ids.has(permit.id)).map(permit => permit.closure.street)
+  expect names_of(docket, detour(docket.town, streets).1) == names
+  for open in streets {
+    expect names_of(docket, detour(docket.town, streets.filter(street => street != open)).1) != names
+  }
+}
+
 // The message for exit code 1, or none if the issued permits leave every neighborhood a route.
 pub fn expected_cut_off(docket: Docket) -> Text? {
   islands = names_of(docket, detour(docket.town, []).1)
@@ -49,7 +78,7 @@ pub fn expected_cut_off(docket: Docket) -> Text? {
   for day in issued.flat_map(closure => days_of(closure)).sorted() {
     names = names_of(docket, cut_off_on(docket, issued, day))
     if names.is_empty() { continue }
-    ids = docket.issued.filter(permit => days_of(permit.closure).has(day)).map(permit => permit.id)
+    ids = blamed_ids(docket, day)
     return "on {iso_date(day)}, the issued permits ({ids.join(", ")}) already cut off {names}"
   }
 
