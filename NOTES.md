@@ -12,9 +12,6 @@
 - **What if the issued permits already cut off a neighborhood?** Rules 1 and 3 can't both hold, so no
   dates are proposed at all, and the command names the day and the neighborhood. That's so even for
   a permit that ended years before any request's window. Should it warn, and schedule the rest?
-- **Which permits should that message name?** Here, every one that's in force on the first such day,
-  even if it isn't part of the cause. It could name only a set that's enough to cut the neighborhood
-  off, though there may be several such sets.
 - **How long may a job be made to wait?** Here, to the end of its window, for any saving in detour or
   in days of closed streets. So a job with no deadline waits years to share a later permit's closure.
   One that no full week has room for, beside a permit that never ends, may get the calendar's last
@@ -33,8 +30,13 @@
 6. If the old module's dates keep rules 1 to 4, at least as many jobs are placed as it placed.
 7. No job waits for nothing. If one job, or a whole group that overlap each other, started some days
    earlier, that would break one of rules 1 to 4, or add detour or days of closed streets.
+8. The streets of the permits that a message names are enough to cut off its neighborhoods, and with
+   any one of them open they aren't.
 
 ## Other rules
+- To choose the permits that a message names, that day's closed streets are taken in the order of
+  `streets`. Each is set aside if reopening it, along with those already set aside, leaves the same
+  neighborhoods cut off. Every permit in force on the rest is named, in the order of `issued`.
 - Days are calendar days, so a job runs through weekends and holidays.
 - Today's date plays no part. A window that has begun may get dates in the past, so whoever writes
   the input moves `earliest` forward.

@@ -6,6 +6,7 @@ import glue
 import io
 import system
 import tasks
+import ./blame
 import ./calendar
 import ./input
 import ./office
@@ -35,8 +36,7 @@ fn explain(docket: Docket, cut: planner.AlreadyCutOff) -> Text {
     return "there's no route to the hospital from {names}, even with every street open"
   }
 
-  in_force = docket.issued.filter(permit => permit.closure.first <= cut.day <= permit.closure.last)
-  ids = in_force.map(permit => permit.id).join(", ")
+  ids = blame.permits_to_blame(docket, cut.day).map(permit => permit.id).join(", ")
   "on {calendar.date_text(cut.day)}, the issued permits ({ids}) already cut off {names}"
 }
 

@@ -47,7 +47,7 @@ test "a neighborhood that's already cut off exits with 1" with scenarios {
   })
 }
 
-test "the message for a cut-off names every permit that's in force on that day" with scenarios {
+test "the message for a cut-off names only permits that are in force on that day" with scenarios {
   // P-7 closes Hill Road from the 8th to the 12th, and P-8 closes the other way on its last day.
   permits = `
     "issued": [

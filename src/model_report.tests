@@ -63,7 +63,8 @@ pub fn expect_fair_blame(docket: Docket, message: Str) {
   streets = docket.issued.filter(permit => ids.has(permit.id)).map(permit => permit.closure.street)
   expect names_of(docket, detour(docket.town, streets).1) == names
   for open in streets {
-    expect names_of(docket, detour(docket.town, streets.filter(street => street != open)).1) != names
+    expect names_of(docket, detour(docket.town, streets.filter(street => street != open)).1)
+      != names
   }
 }
 

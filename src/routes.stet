@@ -58,7 +58,7 @@ fn open_neighbors(town: Town, closures: [Closure], day: Int) -> List<List<Size>>
   neighbors
 }
 
-fn reachable_junctions(town: Town, closures: [Closure], day: Int) -> List<Bool> {
+pub fn reachable_junctions(town: Town, closures: [Closure], day: Int) -> List<Bool> {
   claim result.size == town.junction_count
   claim every junction in 0..result.size {
     result[junction] == has_route(town, closures, day, junction)
@@ -189,6 +189,17 @@ proof fn routes_last(town: Town, closures: [Closure], since: Int, day: Int) {
   }
 
   claim all_have_routes(town, closures, day)
+}
+
+// Reopening streets takes no route away.
+pub proof fn routes_survive(town: Town, more: [Closure], fewer: [Closure], day: Int) {
+  require every street: Int {
+    if is_open(more, street, day) { is_open(fewer, street, day) }
+  }
+
+  claim every junction: Int {
+    if has_route(town, more, day, junction) { has_route(town, fewer, day, junction) }
+  }
 }
 
 proof fn hospital_has_route(town: Town, closures: [Closure], day: Int) {
