@@ -233,3 +233,63 @@ test "the message for a cut-off leaves out the permits that it would happen with
       == failure(1, "on 2027-03-10, the issued permits (P3, P4, P5) already cut off Riverside")
   })
 }
+
+fn expired_permits() -> List<Text> {
+  [
+    permit("P1", "Orchard Close", "2020-06-01", "2020-06-02"),
+    permit("P2", "High Street", "2020-06-01", "2020-06-05"),
+  ]
+}
+
+const expired_cut_off = "on 2020-06-01, the issued permits (P1) already cut off Orchards"
+
+test "a cut-off in history gets a warning, and stops nothing" with scenarios {
+  stdout = """
+    Proposed dates:
+    Job   Street       First day   Last day    Shares with
+    deck  Mill Bridge  2027-03-03  2027-03-05
+
+    Issued permits, unchanged:
+    Permit  Street         First day   Last day
+    P1      Orchard Close  2020-06-01  2020-06-02
+    P2      High Street    2020-06-01  2020-06-05
+
+    Weekly detours in meters, with a limit of 6000:
+    Week of     Issued only  New version  Old version  Old version cuts off
+    2020-06-01     no route     no route     no route  Orchards
+    2027-03-01            0         2400         2400
+
+    Placed only by the new version: none
+
+    Placed only by the old version: none
+
+    Placed by neither: none
+
+    """
+  with_tool(() => {
+    expect run_command("-", input: millbrook_with(expired_permits(), [deck()]))
+      == CommandResult { stdout, stderr: "closures: warning: {expired_cut_off}\n" }
+  })
+}
+
+test "history ends with the Sunday before the first request's week" with scenarios {
+  // The deck's window opens on Wednesday the 3rd.
+  until_sunday = expired_permits() + [permit("P3", "Orchard Close", "2027-02-28", "2027-02-28")]
+  until_monday = expired_permits() + [permit("P3", "Orchard Close", "2027-02-28", "2027-03-01")]
+  with_tool(() => {
+    outcome = run_command("-", input: millbrook_with(until_sunday, [deck()]))
+    expect outcome.exit_code == 0 and outcome.stderr == "closures: warning: {expired_cut_off}\n"
+    expect run_command("-", input: millbrook_with(until_monday, [deck()]))
+      == failure(1, "on 2027-03-01, the issued permits (P3) already cut off Orchards")
+  })
+}
+
+test "any request sets where history ends, and with none there's no history" with scenarios {
+  too_long = request("late", "High Street", 9, "2020-06-07", "2020-06-07")
+  with_tool(() => {
+    expect run_command("-", input: millbrook_with(expired_permits(), [deck(), too_long]))
+      == failure(1, expired_cut_off)
+    expect run_command("-", input: millbrook_with(expired_permits(), []))
+      == failure(1, expired_cut_off)
+  })
+}
