@@ -74,6 +74,19 @@ pub fn draw_blocked_docket(edit rng: Rng) -> Docket {
   Docket { town, weekly_detour_limit: 0, issued, requests: [] }
 }
 
+// The permits mostly cut off a neighborhood in the week of March 1, and some last past its end. The
+// first window opens in that week or the next.
+pub fn draw_docket_with_history(edit rng: Rng) -> Docket {
+  var docket = draw_blocked_docket(edit rng)
+  for edit permit in docket.issued { permit.closure.last = permit.closure.last + rng.below(9) }
+  docket.requests = draw_names(edit rng, "R", rng.between(1, 4)).map(id => {
+    (days, earliest) = (rng.between(1, 5), march(rng.between(7, 14)))
+    Request { id, street: rng.below(docket.town.streets.size), days, earliest, latest: march(21) }
+  })
+
+  Docket { ..docket, weekly_detour_limit: u64(rng.below(40)) }
+}
+
 fn json_object(fields: [(Str, Text)]) -> Text {
   "\{{fields.map(((name, value)) => "{json.quote(name)}: {value}").join(", ")}}"
 }

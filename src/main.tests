@@ -2,9 +2,10 @@
 import random
 import sim
 import server/scenarios { CommandResult, run_command }
-import ./drawn { docket_json, draw_blocked_docket, draw_docket }
+import ./drawn { docket_json, draw_blocked_docket, draw_docket, draw_docket_with_history }
 import ./model
-import ./model_report { expect_fair_blame, expected_cut_off, expected_report, printed_dates }
+import ./model_report { expect_fair_blame, expected_cut_off, expected_report, expected_warning }
+import ./model_report { printed_dates }
 import ./office { Office, StreetMap }
 
 const millbrook: [u8] = embed "../examples/millbrook.json"
@@ -141,9 +142,10 @@ fn judged_output(docket: Docket, rounds: Int) -> Text {
   }
 
   dates = printed_dates(docket, outcome.stdout)
-  expect outcome == CommandResult { stdout: expected_report(docket, dates) }
+  expect outcome
+    == CommandResult { stdout: expected_report(docket, dates), stderr: expected_warning(docket) }
   model.expect_every_rule(docket, dates)
-  outcome.stdout
+  outcome.stdout + outcome.stderr
 }
 
 // A few rounds leave the search unfinished, and the rules have to hold all the same.
@@ -192,6 +194,19 @@ test "the permits that are blamed are enough, and none of their streets is spare
     }
   )
   expect outputs.count(output => output.contains("already cut off")) >= 100
+}
+
+test "only a cut-off outside history stops the report" with scenarios {
+  var rng = random.new(3), outputs = List<Text>()
+  with_tool(
+    () => for _ in 0..150 {
+      outputs.push(judged_output(draw_docket_with_history(edit rng), 2))
+    }
+  )
+
+  for part in ["warning: on", "closures: on 2027-03-08", "even with every street open"] {
+    expect outputs.count(output => output.contains(part)) >= 5
+  }
 }
 
 // Millbrook's streets, with these permits and requests.

@@ -50,6 +50,12 @@ pub fn week_meters(town: Town, closures: [Closure], monday: Int) -> Int {
 
 fn week_number(day: Int) -> Int { (day + 3).floor_div(7) }
 
+// Whether every request's window opens in a later week.
+pub fn is_history(docket: Docket, day: Int) -> Bool {
+  docket.requests.size > 0
+    and docket.requests.all(request => week_number(day) < week_number(request.earliest))
+}
+
 pub fn iso_date(day: Int) -> Text { time.Date.from_day_number(day).text() }
 
 pub fn days_of(closure: Closure) -> List<Int> {
@@ -138,6 +144,7 @@ pub fn keeps_rules(docket: Docket, dates: Dates) -> Bool {
   if not detour(docket.town, []).1.is_empty() { return false }
   for monday in mondays_of(closures) {
     for day in monday..monday + 7 {
+      if is_history(docket, day) { continue }
       if not detour(docket.town, closed_on(closures, day)).1.is_empty() { return false }
     }
 

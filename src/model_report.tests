@@ -1,6 +1,6 @@
 // What the command should print, worked out a day at a time from the model.
 import time
-import ./model { closed_on, days_of, detour, iso_date, mondays_of, standing }
+import ./model { closed_on, days_of, detour, is_history, iso_date, mondays_of, standing }
 import ./permits { Closure, Dates, Docket, Request }
 
 // The dates in a report's first table, as the office would read them. The search may miss the best
@@ -68,22 +68,33 @@ pub fn expect_fair_blame(docket: Docket, message: Str) {
   }
 }
 
-// The message for exit code 1, or none if the issued permits leave every neighborhood a route.
+// The message for the first of these days on which the issued permits cut off a neighborhood.
+fn first_cut_off(docket: Docket, is_wanted: fn(Int) -> Bool) -> Text? {
+  issued = standing(docket, [])
+  for day in issued.flat_map(closure => days_of(closure)).sorted() {
+    names = names_of(docket, cut_off_on(docket, issued, day))
+    if names.is_empty() or not is_wanted(day) { continue }
+    ids = blamed_ids(docket, day)
+    return "on {iso_date(day)}, the issued permits ({ids.join(", ")}) already cut off {names}"
+  }
+
+  none
+}
+
+// The message for exit code 1, or none if every neighborhood has a route once history is over.
 pub fn expected_cut_off(docket: Docket) -> Text? {
   islands = names_of(docket, detour(docket.town, []).1)
   if not islands.is_empty() {
     return "there's no route to the hospital from {islands}, even with every street open"
   }
 
-  issued = standing(docket, [])
-  for day in issued.flat_map(closure => days_of(closure)).sorted() {
-    names = names_of(docket, cut_off_on(docket, issued, day))
-    if names.is_empty() { continue }
-    ids = blamed_ids(docket, day)
-    return "on {iso_date(day)}, the issued permits ({ids.join(", ")}) already cut off {names}"
-  }
+  first_cut_off(docket, day => not is_history(docket, day))
+}
 
-  none
+// What standard error gets beside a report.
+pub fn expected_warning(docket: Docket) -> Text {
+  message = first_cut_off(docket, day => is_history(docket, day)) else return ""
+  "closures: warning: {message}\n"
 }
 
 // Why a job that's left out can't go beside the closures that stand.

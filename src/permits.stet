@@ -41,6 +41,11 @@ pub data Docket {
   requests: List<Request>,
 }
 
+// History is the days before the week in which the first window opens, if there is one.
+pub spec fn Docket.is_history(self, day: Int) -> Bool {
+  @requests.size > 0 and every request in @requests { day < monday_of(request.earliest) }
+}
+
 // Each request's closure, in application order, or none for a request that has no dates.
 pub type Dates = List<Closure?>
 

@@ -30,8 +30,9 @@ pub fn plan(docket: Docket, old_dates: Dates, rounds: Size = default_rounds) -> 
   claim if succeeds { keeps_weekly_limit(docket, result.dates, _) returned true }
 
   // It blames the issued permits exactly when they're at fault, and says when and for whom.
-  claim (fails AlreadyCutOff { .. })
-    == not every day: Int { all_have_routes(docket.town, docket.closures_with([]), day) }
+  claim (fails AlreadyCutOff { .. }) == not every day: Day {
+    docket.is_history(day) or all_have_routes(docket.town, docket.closures_with([]), day)
+  }
 
   claim if fails AlreadyCutOff { day, neighborhoods } {
     is_first_cut_off(docket.town, docket.closures_with([]), day, neighborhoods)
