@@ -9,9 +9,6 @@
 - **What is a "tolerable" detour?** Here, the input gives a limit on each week's total. The total is
   the extra meters from each neighborhood to the hospital, added up over the days from Monday to
   Sunday. Every neighborhood counts the same, whatever its size.
-- **What if the issued permits already cut off a neighborhood?** Rules 1 and 3 can't both hold, so no
-  dates are proposed at all, and the command names the day and the neighborhood. That's so even for
-  a permit that ended years before any request's window. Should it warn, and schedule the rest?
 - **How long may a job be made to wait?** Here, to the end of its window, for any saving in detour or
   in days of closed streets. So a job with no deadline waits years to share a later permit's closure.
   One that no full week has room for, beside a permit that never ends, may get the calendar's last
@@ -22,7 +19,9 @@
   job closes the whole of one street.
 
 ## Rules that must always hold
-1. Every listed neighborhood has an open route to the hospital on every day.
+1. Every listed neighborhood has an open route to the hospital on every day that isn't history, and
+   no new job has a day in history. History is the days before the Monday of the week that holds the
+   first `earliest` of any request. With no requests, no day is history.
 2. A job that gets dates gets all its days, in a row, on its own street and inside its window.
 3. A permit that's already issued never moves.
 4. New jobs never take a week's detours over the limit, or add to a week that's already over it.
@@ -34,6 +33,10 @@
    any one of them open they aren't.
 
 ## Other rules
+- If the issued permits cut off a neighborhood outside history, rules 1 and 3 can't both hold. So no
+  dates are proposed, and the message names the first such day outside history, with no warning.
+- A request that gets no dates still counts toward where history ends.
+- The warning comes after the report, and only if the report was written.
 - To choose the permits that a message names, that day's closed streets are taken in the order of
   `streets`. Each is set aside if reopening it, along with those already set aside, leaves the same
   neighborhoods cut off. Every permit in force on the rest is named, in the order of `issued`.

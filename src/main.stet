@@ -69,6 +69,10 @@ fn run(options: Options) {
   io.write_stdout(text) catch e {
     fail Failure { exit_code: 3, message: "the output is incomplete: {e}" }
   }
+
+  if planner.cut_off_in_history(docket) is some(cut) {
+    Log.line("closures: warning: {system.unquoted_line(explain(docket, cut))}")
+  }
 }
 
 // All that's ever printed is the report on what `plan` gave for the docket that was read.

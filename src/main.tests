@@ -199,7 +199,7 @@ test "the permits that are blamed are enough, and none of their streets is spare
 test "only a cut-off outside history stops the report" with scenarios {
   var rng = random.new(3), outputs = List<Text>()
   with_tool(
-    () => for _ in 0..150 {
+    () => for _ in 0..300 {
       outputs.push(judged_output(draw_docket_with_history(edit rng), 2))
     }
   )

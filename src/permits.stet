@@ -46,6 +46,13 @@ pub spec fn Docket.is_history(self, day: Int) -> Bool {
   @requests.size > 0 and every request in @requests { day < monday_of(request.earliest) }
 }
 
+// The first day that isn't history.
+pub fn Docket.history_end(self) -> Day {
+  claim every day: Day { @is_history(day) == (day < result) }
+
+  @requests.map(request => monday_of(request.earliest)).min() else calendar.first_day
+}
+
 // Each request's closure, in application order, or none for a request that has no dates.
 pub type Dates = List<Closure?>
 

@@ -3,7 +3,7 @@ import ./calendar { Day }
 import ./detours { Meter, is_busy_week, weeks_of }
 import ./figures { Figures, week_of_timeline }
 import ./permits { Closure, Dates, Docket }
-import ./routes { all_have_routes, has_route }
+import ./routes { all_have_routes, before_any_work, has_route, routes_survive }
 import ./schedule { Schedule }
 import ./search
 import ./timeline { Timeline }
@@ -15,12 +15,48 @@ pub data AlreadyCutOff { day: Int, neighborhoods: List<Size> }
 // The search's dates break a rule, so either it or the Python has a bug.
 pub data FailedCheck {}
 
-spec fn is_first_cut_off(town: Town, closures: [Closure], day: Int, cut_off: [Size]) -> Bool {
-  not all_have_routes(town, closures, day)
-    and every earlier in routes.before_any_work..day { all_have_routes(town, closures, earlier) }
+spec fn is_first_cut_off(
+  town: Town,
+  closures: [Closure],
+  since: Int,
+  day: Int,
+  cut_off: [Size],
+) -> Bool {
+  since <= day
+    and not all_have_routes(town, closures, day)
+    and every earlier in since..day { all_have_routes(town, closures, earlier) }
     and every n, neighborhood in town.neighborhoods {
       cut_off.has(n) == not has_route(town, closures, day, neighborhood.junction)
     }
+}
+
+fn first_cut_off(town: Town, closures: [Closure], since: Int) -> AlreadyCutOff? {
+  day = try routes.first_unsafe_day(town, closures, since)
+  AlreadyCutOff { day, neighborhoods: routes.cut_off_on(town, closures, day) }
+}
+
+// The first cut-off in history, which is worth a warning but stops nothing.
+pub fn cut_off_in_history(docket: Docket) -> AlreadyCutOff? {
+  claim (result is none) == every day in before_any_work..docket.history_end() {
+    all_have_routes(docket.town, docket.closures_with([]), day)
+  }
+
+  claim if result is some(AlreadyCutOff { day, neighborhoods }) {
+    is_first_cut_off(docket.town, docket.closures_with([]), before_any_work, day, neighborhoods)
+  }
+
+  (issued, end) = (docket.closures_with([]), docket.history_end())
+  begun = issued.filter(closure => closure.first < end)
+  prove every day in before_any_work..end {
+    every junction: Int {
+      has_route(docket.town, begun, day, junction) == has_route(docket.town, issued, day, junction)
+    }
+  } by {
+    routes_survive(docket.town, issued, begun, day)
+    routes_survive(docket.town, begun, issued, day)
+  }
+
+  first_cut_off(docket.town, begun, before_any_work)
 }
 
 pub const default_rounds = 500
@@ -35,7 +71,12 @@ pub fn plan(docket: Docket, old_dates: Dates, rounds: Size = default_rounds) -> 
   }
 
   claim if fails AlreadyCutOff { day, neighborhoods } {
-    is_first_cut_off(docket.town, docket.closures_with([]), day, neighborhoods)
+    if all_have_routes(docket.town, [], before_any_work) {
+      issued = docket.closures_with([])
+      is_first_cut_off(docket.town, issued, docket.history_end(), day, neighborhoods)
+    } else {
+      is_first_cut_off(docket.town, [], before_any_work, day, neighborhoods)
+    }
   }
 
   // With no clock and no random seed, the same input gets the same dates.
@@ -43,9 +84,9 @@ pub fn plan(docket: Docket, old_dates: Dates, rounds: Size = default_rounds) -> 
   claim never uses Random
 
   issued = docket.closures_with([])
-  if routes.first_unsafe_day(docket.town, issued) is some(day) {
-    fail AlreadyCutOff { day, neighborhoods: routes.cut_off_on(docket.town, issued, day) }
-  }
+  proof routes_survive(docket.town, issued, [], docket.history_end())
+  if first_cut_off(docket.town, [], before_any_work) is some(cut) { fail cut }
+  if first_cut_off(docket.town, issued, docket.history_end()) is some(cut) { fail cut }
 
   dates = search.find_dates(docket, old_dates, rounds)
   var meter = Meter(docket.town)

@@ -131,38 +131,46 @@ pub spec fn all_have_routes(town: Town, closures: [Closure], day: Int) -> Bool {
 // This is before any closure can begin, so every street is open.
 pub const before_any_work = Int.min_value()
 
-// Returns the first day on which a neighborhood is cut off, which may be `before_any_work`.
-pub fn first_unsafe_day(town: Town, closures: [Closure]) -> Int? {
-  claim if result is some(day) { not all_have_routes(town, closures, day) }
+// Returns the first day, from `since` on, on which a neighborhood is cut off.
+pub fn first_unsafe_day(town: Town, closures: [Closure], since: Int) -> Int? {
+  claim if result is some(day) { since <= day and not all_have_routes(town, closures, day) }
+  claim if result is some(day) {
+    day == since or any closure in closures { closure.first == day }
+  }
+
   claim if result is some(day) {
     every earlier: Int {
-      if before_any_work <= earlier < day { all_have_routes(town, closures, earlier) }
+      if since <= earlier < day { all_have_routes(town, closures, earlier) }
     }
   }
 
   claim if result is none {
-    every day: Int { all_have_routes(town, closures, day) }
+    every day: Int {
+      if since <= day { all_have_routes(town, closures, day) }
+    }
   }
 
   // Things only get worse on a day when a closure begins.
-  var days = closures.map(closure => Int(closure.first))
-  days.push(before_any_work)
+  var days = closures.map(closure => Int(closure.first)).filter(day => day > since)
+  days.push(since)
   days.sort()
   for at, day in days {
     invariant every earlier in days[..at] { all_have_routes(town, closures, earlier) }
 
     if cut_off_on(town, closures, day).is_empty() { continue }
     prove every earlier: Int {
-      if before_any_work <= earlier < day { all_have_routes(town, closures, earlier) }
+      if since <= earlier < day { all_have_routes(town, closures, earlier) }
     } by {
-      routes_last(town, closures, latest_start(closures, earlier), earlier)
+      routes_last(town, closures, max(since, latest_start(closures, earlier)), earlier)
     }
 
     return day
   }
 
-  prove every day: Int { all_have_routes(town, closures, day) } by {
-    routes_last(town, closures, latest_start(closures, day), day)
+  prove every day: Int {
+    if since <= day { all_have_routes(town, closures, day) }
+  } by {
+    routes_last(town, closures, max(since, latest_start(closures, day)), day)
   }
 
   none

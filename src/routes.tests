@@ -21,10 +21,13 @@ test "the neighborhoods that are cut off match the model's" (
 test "the first unsafe day is the one that trying every day finds" (
   small: SmallTown,
   small_closures: List<SmallClosure>,
+  start: SmallDay?,
 ) {
   closures = small_closures.map(each => each.closure())
+  since: Int = if start is some(day) { day } else { before_any_work }
   days = [before_any_work] + List.filled_by(50, day => day)
-  expect first_unsafe_day(small.town(), closures) == days.first_where(
-    day => not model.detour(small.town(), model.closed_on(closures, day)).1.is_empty()
+  expect first_unsafe_day(small.town(), closures, since) == days.first_where(
+    day => day >= since
+      and not model.detour(small.town(), model.closed_on(closures, day)).1.is_empty()
   )
 }

@@ -1,11 +1,13 @@
 // Dates that are safe to print. The search that proposes them relies on Python's measurements, so
 // its answer is checked here, and the claims say that no Schedule can skip the check.
+import ./calendar { Day }
 import ./permits { Closure, Dates, Docket, Request }
 import ./routes { all_have_routes }
 
 pub type Schedule { pub readonly docket: Docket, pub readonly dates: Dates }
   claim are_whole_jobs(@docket.requests, @dates)
   claim keeps_routes_open(@docket, @dates)
+  claim keeps_out_of_history(@docket, @dates)
 
 // Each job that has dates gets all its days in a row, on its own street and inside its window.
 spec fn are_whole_jobs(requests: [Request], dates: [Closure?]) -> Bool {
@@ -19,10 +21,22 @@ spec fn are_whole_jobs(requests: [Request], dates: [Closure?]) -> Bool {
   }
 }
 
-// Every neighborhood can reach the hospital on every day, with the issued permits where they are.
+// Every neighborhood can reach the hospital on every day that isn't history, with the issued
+// permits where they are.
 spec fn keeps_routes_open(docket: Docket, dates: [Closure?]) -> Bool {
   closures = docket.issued.map(permit => permit.closure) + dates.filter_map(granted => granted)
-  every day: Int { all_have_routes(docket.town, closures, day) }
+  every day: Day {
+    docket.is_history(day) or all_have_routes(docket.town, closures, day)
+  }
+}
+
+// No job has a day in history, where nothing checks the routes.
+spec fn keeps_out_of_history(docket: Docket, dates: [Closure?]) -> Bool {
+  every granted in dates {
+    if granted is some(closure) {
+      every day in closure.first..=closure.last { not docket.is_history(day) }
+    }
+  }
 }
 
 pub fn Schedule.checked(docket: Docket, dates: Dates) -> Schedule? {
@@ -31,6 +45,10 @@ pub fn Schedule.checked(docket: Docket, dates: Dates) -> Schedule? {
     == (are_whole_jobs(docket.requests, dates) and keeps_routes_open(docket, dates))
 
   if not docket.is_met_by(dates) { return none }
-  if routes.first_unsafe_day(docket.town, docket.closures_with(dates)) is not none { return none }
+  closures = docket.closures_with(dates)
+  if routes.first_unsafe_day(docket.town, closures, docket.history_end()) is not none {
+    return none
+  }
+
   Schedule { docket, dates }
 }
