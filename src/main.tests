@@ -308,3 +308,57 @@ test "any request sets where history ends, and with none there's no history" wit
       == failure(1, expired_cut_off)
   })
 }
+
+test "a job doesn't wait for years to share a closure" with scenarios {
+  issued = [permit("P1", "High Street", "2035-06-04", "2035-06-08")]
+  gas = request("gas", "High Street", 3, "2027-03-01", "2035-12-31")
+  stdout = """
+    Proposed dates:
+    Job  Street       First day   Last day    Shares with
+    gas  High Street  2027-03-01  2027-03-03
+
+    Issued permits, unchanged:
+    Permit  Street       First day   Last day
+    P1      High Street  2035-06-04  2035-06-08
+
+    Weekly detours in meters, with a limit of 6000:
+    Week of     Issued only  New version  Old version  Old version cuts off
+    2027-03-01            0            0            0
+    2035-06-04            0            0            0
+
+    Placed only by the new version: none
+
+    Placed only by the old version: none
+
+    Placed by neither: none
+
+    """
+  with_tool(() => {
+    expect run_command("-", input: millbrook_with(issued, [gas])) == CommandResult { stdout }
+  })
+}
+
+// The first row of the proposed dates.
+fn first_proposal(issued: [Text], requests: [Text]) -> Text {
+  run_command("-", input: millbrook_with(issued, requests)).stdout.lines()[2]
+}
+
+test "a job waits for 56 days to share a closure, and no longer" with scenarios {
+  issued = [permit("P1", "High Street", "2027-04-27", "2027-04-30")]
+  gas = request("gas", "High Street", 3, "2027-03-01", "2035-12-31")
+  with_tool(() => {
+    expect first_proposal(issued, [gas]) == "gas  High Street  2027-04-26  2027-04-28  P1"
+  })
+}
+
+test "the 56 days count from the first date that fits, and not from the window" with scenarios {
+  issued = [
+    permit("P1", "North Bridge", "2027-03-01", "2027-03-31"),
+    permit("P2", "Mill Bridge", "2027-05-17", "2027-05-21"),
+  ]
+
+  job = request("deck", "Mill Bridge", 3, "2027-03-01", "2027-12-31")
+  with_tool(() => {
+    expect first_proposal(issued, [job]) == "deck  Mill Bridge  2027-05-17  2027-05-19  P2"
+  })
+}
