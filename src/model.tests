@@ -115,10 +115,17 @@ pub fn added_meters(town: Town, limit: Int, others: [Closure], closure: Closure)
   added
 }
 
-// Tries every start in the window.
-pub fn cheapest(town: Town, limit: Int, others: [Closure], request: Request) -> Closure? {
+// Tries every start in the window, up to `longest_wait` days after the first that fits.
+pub fn cheapest(
+  town: Town,
+  limit: Int,
+  others: [Closure],
+  request: Request,
+  longest_wait: Int = Int.max_value(),
+) -> Closure? {
   var choices = List<(Int, Int, Int)>()
   for first in request.earliest..request.latest - request.days + 2 {
+    if choices.first() is some((_, _, soonest)) and first - soonest > longest_wait { break }
     closure = Closure { street: request.street, first, last: first + request.days - 1 }
     meters = added_meters(town, limit, others, closure) else continue
     days = List.filled_by(request.days, offset => first + offset)
@@ -194,16 +201,31 @@ fn expect_no_needless_wait(docket: Docket, dates: Dates, group: [(Size, Closure)
   }
 }
 
-// Fails the test unless the dates keep all seven rules in NOTES.md.
+// Whether some job could start more than 56 days sooner, with everything else left where it is.
+pub fn has_long_wait(docket: Docket, dates: Dates) -> Bool {
+  for job, request in docket.requests {
+    closure = dates[job] else continue
+    var sooner = copy dates
+    for first in request.earliest..closure.first - 56 {
+      sooner[job] = Closure { ..closure, first, last: first + request.days - 1 }
+      if keeps_rules(docket, sooner) { return true }
+    }
+  }
+
+  false
+}
+
+// Fails the test unless the dates keep all the rules for them in NOTES.md.
 pub fn expect_every_rule(docket: Docket, dates: Dates) {
   expect keeps_rules(docket, dates)
+  expect not has_long_wait(docket, dates)
 
   // No job that's left out would fit, and none that's placed has better dates.
   for job, request in docket.requests {
     var others = copy dates
     others[job] = none
-    expect dates[job]
-      == cheapest(docket.town, Int(docket.weekly_detour_limit), standing(docket, others), request)
+    limit = Int(docket.weekly_detour_limit)
+    expect dates[job] == cheapest(docket.town, limit, standing(docket, others), request, 56)
   }
 
   for job, granted in dates {

@@ -118,6 +118,32 @@ test "every rule holds in windows that are long enough for shifts to be skipped"
   }
 }
 
+// Jobs that share streets and block each other, with permits that are worth a long wait.
+fn draw_patient_docket(edit rng: random.Rng) -> Docket {
+  streets = [mill_bridge, north_bridge, hill_road, quarry_lane]
+  issued = List.filled_by(2, at => {
+    first = rng.between(50, 130)
+    Permit { id: "P", closure: closed_in_march(streets[2 * at + rng.below(2)], first, first + 9) }
+  })
+
+  requests = List.filled_by(5, _ => {
+    (days, earliest) = (rng.between(1, 12), rng.between(1, 40))
+    latest = if rng.chance(0.3) { earliest + days + rng.below(5) } else { 150 }
+    in_march(streets[rng.below(4)], days, earliest, latest)
+  })
+
+  Docket { ..millbrook(), weekly_detour_limit: u64(rng.between(3000, 9000)), issued, requests }
+}
+
+test "no job could start more than 56 days sooner, however the others end up" {
+  set_time_limit(120s)
+  var rng = random.new(7)
+  for _ in 0..60 {
+    docket = draw_patient_docket(edit rng)
+    model.expect_every_rule(docket, find_dates(docket, old_dates(docket), rng.below(20)))
+  }
+}
+
 // Jobs in the first three weeks of March that are in nobody's way, as they're on a street that
 // leads nowhere.
 fn with_bystanders(docket: Docket, count: Size) -> Docket {
