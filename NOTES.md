@@ -9,10 +9,6 @@
 - **What is a "tolerable" detour?** Here, the input gives a limit on each week's total. The total is
   the extra meters from each neighborhood to the hospital, added up over the days from Monday to
   Sunday. Every neighborhood counts the same, whatever its size.
-- **How long may a job be made to wait?** Here, to the end of its window, for any saving in detour or
-  in days of closed streets. So a job with no deadline waits years to share a later permit's closure.
-  One that no full week has room for, beside a permit that never ends, may get the calendar's last
-  week, which is short. Should there be a longest wait, or a smallest saving?
 - **Should names that look alike be refused?** Here, names are compared exactly. So "gas" and "gas "
   are two jobs that print the same, and "Market " is a new junction that isn't joined to "Market".
 - **Are there one-way streets?** Here, no. Every street runs both ways between two junctions, and a
@@ -29,7 +25,9 @@
 6. If the old module's dates keep rules 1 to 4, at least as many jobs are placed as it placed.
 7. No job waits for nothing. If one job, or a whole group that overlap each other, started some days
    earlier, that would break one of rules 1 to 4, or add detour or days of closed streets.
-8. The streets of the permits that a message names are enough to cut off its neighborhoods, and with
+8. No job could start more than 56 days sooner, with everything else left where it is, and keep
+   rules 1 to 4. No job is turned down because of this.
+9. The streets of the permits that a message names are enough to cut off its neighborhoods, and with
    any one of them open they aren't.
 
 ## Other rules
@@ -40,6 +38,8 @@
 - To choose the permits that a message names, that day's closed streets are taken in the order of
   `streets`. Each is set aside if reopening it, along with those already set aside, leaves the same
   neighborhoods cut off. Every permit in force on the rest is named, in the order of `issued`.
+- Now and then, a job's cheapest dates would let another start more than 56 days sooner, and that
+  one's move would undo the first. Such jobs only move earlier, so they may miss a saving.
 - Days are calendar days, so a job runs through weekends and holidays.
 - Today's date plays no part. A window that has begun may get dates in the past, so whoever writes
   the input moves `earliest` forward.

@@ -202,7 +202,7 @@ fn expect_no_needless_wait(docket: Docket, dates: Dates, group: [(Size, Closure)
 }
 
 // Whether some job could start more than 56 days sooner, with everything else left where it is.
-pub fn has_long_wait(docket: Docket, dates: Dates) -> Bool {
+fn has_long_wait(docket: Docket, dates: Dates) -> Bool {
   for job, request in docket.requests {
     closure = dates[job] else continue
     var sooner = copy dates
@@ -215,10 +215,21 @@ pub fn has_long_wait(docket: Docket, dates: Dates) -> Bool {
   false
 }
 
+// Fails the test if a job waits for too long, or for nothing.
+pub fn expect_fair_waits(docket: Docket, dates: Dates) {
+  expect not has_long_wait(docket, dates)
+  for job, granted in dates {
+    if granted is some(closure) {
+      expect_no_needless_wait(docket, dates, [(job, closure)])
+      expect_no_needless_wait(docket, dates, group_of(docket, dates, job, closure))
+    }
+  }
+}
+
 // Fails the test unless the dates keep all the rules for them in NOTES.md.
 pub fn expect_every_rule(docket: Docket, dates: Dates) {
   expect keeps_rules(docket, dates)
-  expect not has_long_wait(docket, dates)
+  expect_fair_waits(docket, dates)
 
   // No job that's left out would fit, and none that's placed has better dates.
   for job, request in docket.requests {
@@ -226,12 +237,6 @@ pub fn expect_every_rule(docket: Docket, dates: Dates) {
     others[job] = none
     limit = Int(docket.weekly_detour_limit)
     expect dates[job] == cheapest(docket.town, limit, standing(docket, others), request, 56)
-  }
-
-  for job, granted in dates {
-    if granted is some(closure) {
-      expect_no_needless_wait(docket, dates, group_of(docket, dates, job, closure))
-    }
   }
 
   before = old_dates(docket)

@@ -6,6 +6,9 @@ import ./permits { Closure, Request }
 import ./shifts
 import ./timeline { Timeline }
 
+// A job starts at most this many days after the first date on which it fits.
+const longest_wait = 56
+
 pub type Openings {
   request: Request,
   weekly_limit: i128,
@@ -62,8 +65,17 @@ pub fn Openings.added_meters(self, edit meter: Meter, start: Day) -> i128? {
   total
 }
 
-pub fn Openings.has_any(self, edit meter: Meter) -> Bool {
-  @starts.any(start => @added_meters(edit meter, start) is not none)
+fn Openings.first_fit(self, edit meter: Meter) -> Day? {
+  @starts.first_where(start => @added_meters(edit meter, start) is not none)
+}
+
+pub fn Openings.has_any(self, edit meter: Meter) -> Bool { @first_fit(edit meter) is not none }
+
+// Leaves only the starts that are at most `longest_wait` days after the first that fits.
+pub fn Openings.limit_wait(edit self, edit meter: Meter) {
+  first = @first_fit(edit meter) else return
+  spare_days = @request.latest - @request.closure_from(first).last
+  @starts = List.filled_by(min(longest_wait, spare_days) + 1, wait => first + wait)
 }
 
 // Dates on which the job fits, chosen at random.

@@ -69,9 +69,12 @@ test "the starts that are skipped in a long window are never the best" {
     days = rng.between(1, if rng.chance(0.5) { 12 } else { 60 })
     request = Request { id: "R", street: rng.below(8), days, earliest: rng.below(7), latest: 220 }
     limit = rng.below(12_000)
-    openings = Openings(request, others, limit)
+    var openings = Openings(request, others, limit)
     expect openings.cheapest(edit meter) == model.cheapest(town, limit, others, request)
     if openings.starts.size <= request.last_start() - request.earliest { with_gaps += 1 }
+
+    openings.limit_wait(edit meter)
+    expect openings.cheapest(edit meter) == model.cheapest(town, limit, others, request, 56)
   }
 
   expect with_gaps > 80

@@ -19,10 +19,17 @@ data Score {
 
 Score is Ordered
 
+// How late a job may go when it chooses its dates again.
+type Reach =
+  | whole_window
+  | longest_wait
+  | no_later  // The longest wait holds, and no job goes later than it is.
+
 type Search {
   docket: read Docket,
   meter: Meter,
   dates: Dates,
+  reach: Reach = :whole_window,
   rng: random.Rng = random.new(1),  // The seed is fixed, so a docket always gets the same dates.
 }
 
@@ -65,8 +72,13 @@ fn Search.try_dates(edit self, job: Size, closure: Closure) {
 }
 
 fn Search.move_to_cheapest(edit self, job: Size) {
+  var request = copy @docket.requests[job]
+  if @reach == :no_later and @dates[job] is some(closure) { request.latest = closure.last }
+
   @dates[job] = none
-  @dates[job] = @openings(job).cheapest(edit @meter)
+  var openings = Openings(request, @docket.closures_with(@dates), @docket.weekly_detour_limit)
+  if @reach != :whole_window { openings.limit_wait(edit @meter) }
+  @dates[job] = openings.cheapest(edit @meter)
 }
 
 // Moves these jobs earlier by the same number of days, as far as it can at no more cost. Jobs that
@@ -87,13 +99,12 @@ fn Search.bring_forward(edit self, group: [Size]) {
 }
 
 // Moves one job or one group at a time until none can do better, and no job that's left out can get
-// in.
+// in. It also stops if the moves go round in a circle.
 fn Search.settle(edit self) {
-  loop {
-    before = @score()
+  var seen = Set<Dates>()
+  while seen.add(@dates) {
     for job in 0..@dates.size { @move_to_cheapest(job) }
     for group in shifts.overlapping_groups(@dates) { @bring_forward(group) }
-    if @score() >= before { return }
   }
 }
 
@@ -141,7 +152,9 @@ fn Search.neighbors(edit self, job: Size) -> List<Size> {
 // is pushed in at random dates that the issued permits allow, and those around it choose again. The
 // result may be worse.
 fn Search.shake(edit self, job: Size) {
-  closure = @openings_alone(job).draw(edit @meter, edit @rng) else panic("the job fits by itself")
+  var openings = @openings_alone(job)
+  if @reach != :whole_window { openings.limit_wait(edit @meter) }
+  closure = openings.draw(edit @meter, edit @rng) else panic("the job fits by itself")
   var movers = @push_in(job, closure)
   for other in @neighbors(job) { _ = movers.push_unique(other) }
 
@@ -150,9 +163,10 @@ fn Search.shake(edit self, job: Size) {
   for other in movers + [job] { @move_to_cheapest(other) }
 }
 
-fn Search.improve(edit self, rounds: Size) {
+// Shakes one of these jobs in each round, and keeps the result unless it's worse.
+fn Search.improve(edit self, jobs: [Size], rounds: Size) {
   var possible = List<Size>()
-  for job in 0..@dates.size {
+  for job in jobs {
     if @openings_alone(job).has_any(edit @meter) { possible.push(job) }
   }
 
@@ -170,7 +184,22 @@ fn Search.improve(edit self, rounds: Size) {
   }
 }
 
-// Starts from as many of the old module's dates as keep the rules, and only ever improves on them.
+// Cuts each wait down to the longest that's allowed, and rearranges the jobs that this moved.
+fn Search.limit_waits(edit self, rounds: Size) {
+  before = @dates
+  @reach = :longest_wait
+  @settle()
+  @improve(@jobs_where(job => @dates[job] != before[job]), rounds)
+  @settle()
+
+  // One job's move can open a much earlier date for another, whose move can undo the first. That
+  // can't go on forever if they only move earlier.
+  @reach = :no_later
+  @settle()
+}
+
+// Starts from as many of the old module's dates as keep the rules, and never places fewer jobs. The
+// waits are limited last, when the jobs have their places, so that it costs none of them its place.
 pub fn find_dates(docket: Docket, old_dates: Dates, rounds: Size) -> Dates {
   var search = Search {
     docket,
@@ -183,7 +212,8 @@ pub fn find_dates(docket: Docket, old_dates: Dates, rounds: Size) -> Dates {
   }
 
   search.settle()
-  search.improve(rounds)
+  search.improve(List.filled_by(docket.requests.size, job => job), rounds)
   search.settle()
+  search.limit_waits(rounds)
   search.dates
 }

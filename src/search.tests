@@ -118,6 +118,46 @@ test "every rule holds in windows that are long enough for shifts to be skipped"
   }
 }
 
+fn beside_permit(closure: Closure, requests: List<Request>) -> Docket {
+  Docket { ..millbrook(), issued: [Permit { id: "P", closure }], requests }
+}
+
+test "the longest wait costs no job its place" {
+  // With no rounds, the second job only gets in because the first leaves to share the permit's
+  // closure. When the first is brought back, it has to go around the second.
+  requests: List<Request> = [with_no_deadline(mill_bridge, 5, 1), in_march(north_bridge, 4, 1, 4)]
+  docket = beside_permit(closed_in_march(mill_bridge, 3000, 3004), requests)
+  expect find_dates(docket, old_dates(docket), rounds: 0)
+    == [closed_in_march(mill_bridge, 5, 9), closed_in_march(north_bridge, 1, 4)]
+}
+
+test "jobs that can't both wait for a permit's closure share one of their own" {
+  // The bridge adds less detour while Hospital Road is closed, but only the second job may wait.
+  requests: List<Request> = [
+    with_no_deadline(mill_bridge, 4, 2),
+    with_no_deadline(mill_bridge, 3, 50),
+  ]
+
+  docket = beside_permit(closed_in_march(hospital_road, 95, 104), requests)
+  expect find_dates(docket, old_dates(docket), default_rounds)
+    == [closed_in_march(mill_bridge, 49, 52), closed_in_march(mill_bridge, 50, 52)]
+}
+
+test "jobs whose moves undo each other's still end with no long or needless wait" {
+  // The first job may only wait for the permit while the second is in its way. The second then
+  // follows it, which opens the early dates again.
+  requests: List<Request> = [
+    in_march(hospital_road, 8, 13, 181),
+    in_march(mill_bridge, 11, 22, 181),
+  ]
+
+  closure = closed_in_march(hospital_road, 77, 102)
+  docket = Docket { ..beside_permit(closure, requests), weekly_detour_limit: 8700 }
+  dates = find_dates(docket, old_dates(docket), each(0, default_rounds))
+  expect dates.all(granted => granted is not none) and model.keeps_rules(docket, dates)
+  model.expect_fair_waits(docket, dates)
+}
+
 // Jobs that share streets and block each other, with permits that are worth a long wait.
 fn draw_patient_docket(edit rng: random.Rng) -> Docket {
   streets = [mill_bridge, north_bridge, hill_road, quarry_lane]
