@@ -362,3 +362,19 @@ test "the 56 days count from the first date that fits, and not from the window" 
     expect first_proposal(issued, [job]) == "deck  Mill Bridge  2027-05-17  2027-05-19  P2"
   })
 }
+
+test "a stray space in a junction or an id exits with 2" with scenarios {
+  twins = [
+    request("gas", "High Street", 3, "2027-03-01", "2035-12-31"),
+    request("gas ", "Mill Bridge", 3, "2027-03-03", "2027-03-28"),
+  ]
+
+  new_junction =
+    millbrook_with([], [deck()]).replace(`"Market", "to": "Park"`, `"Market ", "to": "Park"`)
+  with_tool(() => {
+    expect run_command("-", input: new_junction)
+      == failure(2, `"streets[2].from": can't begin or end with white space`)
+    expect run_command("-", input: millbrook_with([], twins))
+      == failure(2, `"requests[1].id": can't begin or end with white space`)
+  })
+}
