@@ -49,6 +49,36 @@ test "a name has to mean exactly one thing" {
   expect complaint(`"R"`, `"P"`) == `more than one permit or request is named "P"`
 }
 
+test "no name, junction or id may begin or end with white space" {
+  (field, key, name) = each(
+    ("hospital", "hospital", "H"),
+    ("streets[0].name", "name", "Ash"),
+    ("streets[0].from", "from", "A"),
+    ("streets[1].to", "to", "B"),
+    ("neighborhoods[1].name", "name", "West"),
+    ("neighborhoods[0].junction", "junction", "B"),
+    ("issued[0].id", "id", "P"),
+    ("issued[0].street", "street", "Elm"),
+    ("requests[0].id", "id", "R"),
+    ("requests[0].street", "street", "Ash"),
+  )
+
+  // These are JSON's escapes. The last three are the no-break, em and ideographic spaces.
+  space = each(" ", `\t`, `\n`, `\r`, `\u00a0`, `\u2003`, `\u3000`)
+  part = "\"{key}\": \"{name}\""
+  blank = complaint(part, "\"{key}\": \"{space}\"")
+  expect blank.contains(field) and blank.ends_with("can't be blank")
+
+  padded = each("{space}{name}", "{name}{space}")
+  expect complaint(part, "\"{key}\": \"{padded}\"")
+    == blank.replace("be blank", "begin or end with white space")
+}
+
+test "white space inside a name is kept, and compared exactly" {
+  docket = read_docket(sample.replace("East", "Old Town").replace("West", "Old  Town"))
+  expect docket.town.neighborhoods.map(each => each.name) == ["Old Town", "Old  Town"]
+}
+
 test "a value that's out of range is refused where it stands" {
   expect complaint(`"R"`, `" "`) == `"requests[0].id": can't be blank`
   expect complaint("1970-01-04", "1970-01-01") == `"issued[0]": last_day is before first_day`
