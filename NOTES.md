@@ -9,8 +9,6 @@
 - **What is a "tolerable" detour?** Here, the input gives a limit on each week's total. The total is
   the extra meters from each neighborhood to the hospital, added up over the days from Monday to
   Sunday. Every neighborhood counts the same, whatever its size.
-- **Should names that look alike be refused?** Here, names are compared exactly. So "gas" and "gas "
-  are two jobs that print the same, and "Market " is a new junction that isn't joined to "Market".
 - **Are there one-way streets?** Here, no. Every street runs both ways between two junctions, and a
   job closes the whole of one street.
 
@@ -48,6 +46,8 @@
 - A job that's longer than its window is turned down, and the rest are still scheduled.
 - Streets and neighborhoods each need their own names, and no two permits or requests may have the
   same id. A junction exists if a street ends there.
+- The white space that a name can't begin or end with is Unicode's, so it includes tabs, line breaks
+  and the no-break space, but not zero-width characters.
 - Dates run from the year 1 to 9999, and a street is from 1 to 4,294,967,295 meters long.
 - The weekly table lists each week in which either version has something closed.
 - The same input and `--rounds` always give the same dates.

@@ -1,13 +1,17 @@
 // Reads a docket from JSON, and turns the names in it into positions.
 import json { Json }
 import time
+import unicode
 import ./calendar { Day }
 import ./permits { Closure, Days, Docket, Permit, Request }
 import ./town { Meters, Neighborhood, Street, Town }
 
 pub data InvalidInput { message: Text }
 
-type Name = Text where not it.is_blank(), "can't be blank"
+type Name = Text
+  where not it.is_blank(), "can't be blank",
+    unicode.trim(it) == it, "can't begin or end with white space"
+
 type Date = time.Date where it.year >= 1, "can't be before the year 1"
 
 data StreetEntry is Json { name: Name, from: Name, to: Name, meters: Meters }
