@@ -1,16 +1,7 @@
 # Notes
 
 ## Open questions
-- **The office's Python module wasn't supplied.** legacy/permit_office.py is written from the spec's
-  description of it. Does the real one measure and grant in the same way?
-- **What is a "free week"?** Here, one in which no other permit holds the same street. The old module
-  also refuses a street whose closure alone cuts off a neighborhood. It never looks at two closures
-  together, so its dates can cut one off.
-- **What is a "tolerable" detour?** Here, the input gives a limit on each week's total. The total is
-  the extra meters from each neighborhood to the hospital, added up over the days from Monday to
-  Sunday. Every neighborhood counts the same, whatever its size.
-- **Are there one-way streets?** Here, no. Every street runs both ways between two junctions, and a
-  job closes the whole of one street.
+None.
 
 ## Rules that must always hold
 1. Every listed neighborhood has an open route to the hospital on every day that isn't history, and
@@ -29,6 +20,13 @@
    any one of them open they aren't.
 
 ## Other rules
+- The old module's "free week" is one in which no other permit holds the same street. It also refuses
+  a street whose closure alone cuts off a neighborhood. It never looks at two closures together, so
+  its dates can cut one off.
+- Detours are tolerable if each week's total is within the input's limit. The total is the extra
+  meters from each neighborhood to the hospital, added up over the days from Monday to Sunday. Every
+  neighborhood counts the same, whatever its size.
+- Every street runs both ways between two junctions, and a job closes the whole of one street.
 - If the issued permits cut off a neighborhood outside history, rules 1 and 3 can't both hold. So no
   dates are proposed, and the message names the first such day outside history, with no warning.
 - A request that gets no dates still counts toward where history ends.
@@ -49,5 +47,7 @@
 - The white space that a name can't begin or end with is Unicode's, so it includes tabs, line breaks
   and the no-break space, but not zero-width characters.
 - Dates run from the year 1 to 9999, and a street is from 1 to 4,294,967,295 meters long.
+- The calendar's last week is short. Beside a permit that never ends, a job that no full week has room
+  for may get that one.
 - The weekly table lists each week in which either version has something closed.
 - The same input and `--rounds` always give the same dates.
