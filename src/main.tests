@@ -90,9 +90,23 @@ test "a crash in Python exits with 3, and prints no dates"
   })
 }
 
-// Millbrook, with no permits and only this request.
-fn with_only(request: Str) -> List<u8> {
-  concat([millbrook.cut_bytes(`"issued"`).0, `"issued": [], "requests": [`, request, "]}"])
+// Millbrook's streets, with these permits and requests.
+fn millbrook_with(issued: [Text], requests: [Text]) -> List<u8> {
+  lists = `"issued": [` + issued.join(", ") + `], "requests": [` + requests.join(", ") + "]}"
+  concat([millbrook.cut_bytes(`"issued"`).0, lists])
+}
+
+fn permit(id: Str, street: Str, first_day: Str, last_day: Str) -> Text {
+  """
+    \{"id": "{id}", "street": "{street}", "first_day": "{first_day}", "last_day": "{last_day}"}
+    """
+}
+
+fn request(id: Str, street: Str, days: Int, earliest: Str, latest: Str) -> Text {
+  """
+    \{"id": "{id}", "street": "{street}", "days": {days},
+    "earliest": "{earliest}", "latest": "{latest}"}
+    """
 }
 
 const withheld = "the dates that were found break a rule, so they aren't shown"
@@ -100,9 +114,7 @@ const withheld = "the dates that were found break a rule, so they aren't shown"
 test "dates that exceed the weekly limit exit with 3, and aren't printed" with scenarios {
   // The search measures twice, and is told that the job is free. It really costs 11,900 meters.
   for _ in 0..2 { StreetMap.detours.answer_next([0, 0, 0]) }
-  input = with_only(`
-    {"id": "R", "street": "Hospital Road", "days": 7, "earliest": "2027-03-01", "latest": "2027-03-07"}
-    `)
+  input = millbrook_with([], [request("R", "Hospital Road", 7, "2027-03-01", "2027-03-07")])
   with_tool(() => {
     expect run_command("-", input: input) == failure(3, withheld)
   })
@@ -111,9 +123,7 @@ test "dates that exceed the weekly limit exit with 3, and aren't printed" with s
 test "dates that cut off a neighborhood exit with 3, and aren't printed" with scenarios {
   // The search and the weekly check each measure twice, and are told that there's another way.
   for _ in 0..4 { StreetMap.detours.answer_next([0, 0, 0]) }
-  input = with_only(`
-    {"id": "R", "street": "Orchard Close", "days": 1, "earliest": "2027-03-01", "latest": "2027-03-01"}
-    `)
+  input = millbrook_with([], [request("R", "Orchard Close", 1, "2027-03-01", "2027-03-01")])
   with_tool(() => {
     expect run_command("-", input: input) == failure(3, withheld)
   })
@@ -207,25 +217,6 @@ test "only a cut-off outside history stops the report" with scenarios {
   for part in ["warning: on", "closures: on 2027-03-08", "even with every street open"] {
     expect outputs.count(output => output.contains(part)) >= 5
   }
-}
-
-// Millbrook's streets, with these permits and requests.
-fn millbrook_with(issued: [Text], requests: [Text]) -> List<u8> {
-  lists = `"issued": [` + issued.join(", ") + `], "requests": [` + requests.join(", ") + "]}"
-  concat([millbrook.cut_bytes(`"issued"`).0, lists])
-}
-
-fn permit(id: Str, street: Str, first_day: Str, last_day: Str) -> Text {
-  """
-    \{"id": "{id}", "street": "{street}", "first_day": "{first_day}", "last_day": "{last_day}"}
-    """
-}
-
-fn request(id: Str, street: Str, days: Int, earliest: Str, latest: Str) -> Text {
-  """
-    \{"id": "{id}", "street": "{street}", "days": {days},
-    "earliest": "{earliest}", "latest": "{latest}"}
-    """
 }
 
 fn deck() -> Text {
