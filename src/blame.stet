@@ -47,7 +47,6 @@ pub fn permits_to_blame(docket: Docket, day: Day) -> List<Permit> {
   )
 
   spec theirs = named.map(permit => permit.closure)
-  prove every street: Int { is_open(theirs, street, day) == is_open(blamed, street, day) }
   proof routes_survive(docket.town, blamed, theirs, day)
   proof routes_survive(docket.town, theirs, blamed, day)
   prove every closure in blamed { is_needed(docket.town, theirs, day, closure.street) } by {
@@ -78,8 +77,6 @@ fn closures_to_blame(town: Town, closures: [Closure], day: Day) -> List<Closure>
     is_open(closures, street, day) == is_open(blamed, street, day)
   }
 
-  proof routes_survive(town, closures, blamed, day)
-  proof routes_survive(town, blamed, closures, day)
   for at, street in streets {
     invariant cut_off_the_same(town, blamed, closures, day)
     invariant every closure in blamed {

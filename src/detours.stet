@@ -136,6 +136,7 @@ pub fn weeks_of(closures: [Closure]) -> List<Day> {
 
     var monday: Int = unlisted
     while monday <= closure.last {
+      // Only later Mondays are added, so the list stays in order.
       invariant is_monday(monday) and unlisted <= monday and is_rising(mondays)
       invariant monday == unlisted or monday <= closure.last + 7
       invariant every day: Day {

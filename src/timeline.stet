@@ -68,6 +68,7 @@ pub fn Timeline.new(closures: [Closure]) -> Timeline {
         if i < started { by_start[i].first <= day } else { by_start[i].first >= day }
       }
 
+      // The current closures are those that have started and haven't ended.
       invariant every closure: Closure {
         current.has(closure) == (by_start[..started].has(closure) and closure.last >= day)
       }
