@@ -7,15 +7,18 @@ None.
 1. Every listed neighborhood has an open route to the hospital on every day that isn't history, and
    no new job has a day in history. History is the days before the Monday of the week that holds the
    first `earliest` of any request. With no requests, no day is history.
-2. A job that gets dates gets all its days, in a row, on its own street and inside its window.
+2. A job that gets dates gets one unbroken closure, on its own street and inside its window. It holds
+   exactly the job's number of working days, begins and ends on one, and never has more idle days in
+   a row than the job's calendar allows. An idle day counts as closed in every other rule.
 3. A permit that's already issued never moves.
 4. New jobs never take a week's detours over the limit, or add to a week that's already over it.
 5. A job isn't turned down if there are dates on which it fits beside the rest.
 6. If the old module's dates keep rules 1 to 4, at least as many jobs are placed as it placed.
 7. No job waits for nothing. If one job, or a whole group that overlap each other, started some days
-   earlier, that would break one of rules 1 to 4, or add detour or days of closed streets.
-8. No job could start more than 56 days sooner, with everything else left where it is, and keep
-   rules 1 to 4. No job is turned down because of this.
+   earlier, that would break one of rules 1 to 4, or add detour or days of closed streets. Every
+   start moves by that many days, and each job's calendar gives its end.
+8. No job could start more than 56 calendar days sooner, with everything else left where it is, and
+   keep rules 1 to 4. No job is turned down because of this.
 9. The streets of the permits that a message names are enough to cut off its neighborhoods, and with
    any one of them open they aren't.
 
@@ -36,18 +39,23 @@ None.
   neighborhoods cut off. Every permit in force on the rest is named, in the order of `issued`.
 - Now and then, a job's cheapest dates would let another start more than 56 days sooner, and that
   one's move would undo the first. Such jobs only move earlier, so they may miss a saving.
-- Days are calendar days, so a job runs through weekends and holidays.
+- The old module is asked for `days` calendar days, whatever the job's calendar.
+- A job's idle days are its own, even if another job on its street is working then.
+- `calendars` and a request's `calendar` may be left out, but neither may be null.
 - Today's date plays no part. A window that has begun may get dates in the past, so whoever writes
   the input moves `earliest` forward.
 - Any number of jobs may share a street's closure, with each other or with an issued permit. They may
   overlap only in part, and a shared day's detour counts once.
-- A job that's longer than its window is turned down, and the rest are still scheduled.
-- Streets and neighborhoods each need their own names, and no two permits or requests may have the
-  same id. A junction exists if a street ends there.
+- A job that's turned down gets the first reason that applies, and the rest are still scheduled: it's
+  longer than its window, the window has too few working days, any dates are idle too long, its
+  street alone cuts off a neighborhood, any dates do so along with other closures, or they exceed the
+  weekly limit. The last three are judged on the dates that keep its calendar.
+- Streets, neighborhoods and calendars each need their own names, and no two permits or requests may
+  have the same id. A junction exists if a street ends there.
 - The white space that a name can't begin or end with is Unicode's, so it includes tabs, line breaks
   and the no-break space, but not zero-width characters.
 - Dates run from the year 1 to 9999, and a street is from 1 to 4,294,967,295 meters long.
-- The calendar's last week is short. Beside a permit that never ends, a job that no full week has room
+- The last week of 9999 is short. Beside a permit that never ends, a job that no full week has room
   for may get that one.
 - The weekly table lists each week in which either version has something closed.
 - The same input and `--rounds` always give the same dates.
