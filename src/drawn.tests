@@ -7,6 +7,7 @@ import ./model { iso_date }
 import ./permits { Closure, Docket, Permit, Request }
 import ./samples { march }
 import ./town { Neighborhood, Street, Town }
+import ./workdays { Calendar, DaysOff, Weekday }
 
 // Names of different widths, in no particular order.
 fn draw_names(edit rng: Rng, prefix: Str, count: Size) -> List<Text> {
@@ -39,6 +40,19 @@ fn draw_town(edit rng: Rng) -> Town {
   neighborhoods = draw_names(edit rng, "N", neighborhood_count)
     .map(name => Neighborhood { name, junction: rng.below(junction_count) })
   Town { junction_count, hospital: rng.below(junction_count), streets, neighborhoods }
+}
+
+// Any weekdays in any order, and a few days off in the `span` days from `start`, which may overlap.
+pub fn draw_calendar(edit rng: Rng, start: Int, span: Int) -> Frozen<Calendar> {
+  weekdays = rng.sample(Weekday.all, rng.between(if rng.chance(0.7) { 4 } else { 1 }, 7))
+  days_off = List.filled_by(rng.below(5), _ => {
+    first = start + rng.below(span)
+    length = rng.below(if rng.chance(0.7) { 2 } else { span / 3 })
+    DaysOff { first, last: min(first + length, last_day) }
+  })
+
+  max_idle_days = if rng.chance(0.3) { Int.max_value() } else { rng.below(8) }
+  Frozen.of(Calendar("C{rng.below(1_000_000_000)}", weekdays, days_off, max_idle_days))
 }
 
 pub fn draw_docket(edit rng: Rng) -> Docket {

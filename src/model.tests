@@ -2,6 +2,7 @@
 import time
 import ./permits { Closure, Dates, Docket, Request }
 import ./town { Town }
+import ./workdays { Calendar }
 
 // Each junction's distance to the hospital, or none if it has no open route.
 fn distances(town: Town, closed: [Size]) -> List<Int?> {
@@ -66,6 +67,29 @@ pub fn days_of(closure: Closure) -> List<Int> {
 pub fn mondays_of(closures: [Closure]) -> List<Int> {
   days = closures.flat_map(closure => days_of(closure))
   Set.of(days.map(day => week_number(day) * 7 - 3)).keys().sorted()
+}
+
+// With no calendar, every day is a working day.
+pub fn works_on(crew: Calendar?, day: Int) -> Bool {
+  some(calendar) = crew else return true
+  weekday = time.Date.from_day_number(day).weekday()
+  calendar.weekdays.any(each => Int(each) + 1 == weekday)
+    and not calendar.days_off.any(off => off.first <= day <= off.last)
+}
+
+pub fn working_days(crew: Calendar?, first: Int, last: Int) -> Int {
+  List.filled_by(last - first + 1, offset => first + offset).count(day => works_on(crew, day))
+}
+
+pub fn idles_too_long(crew: Calendar?, first: Int, last: Int) -> Bool {
+  some(calendar) = crew else return false
+  var in_a_row = 0
+  for day in first..=last {
+    in_a_row = if works_on(crew, day) { 0 } else { in_a_row + 1 }
+    if in_a_row > calendar.max_idle_days { return true }
+  }
+
+  false
 }
 
 // The closures that stand if these dates are granted.

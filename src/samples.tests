@@ -3,6 +3,7 @@ import ./calendar { Day }
 import ./input
 import ./permits { Closure, Docket, Permit, Request }
 import ./town { Neighborhood, Street, Town }
+import ./workdays { Calendar, DaysOff }
 
 const millbrook_json: [u8] = embed "../examples/millbrook.json"
 
@@ -47,6 +48,14 @@ pub fn march(day_of_month: Int) -> Day { 20_877 + day_of_month }
 
 pub fn closed_in_march(street: Size, first: Int, last: Int) -> Closure {
   Closure { street, first: march(first), last: march(last) }
+}
+
+pub fn off_in_march(first: Int, last: Int) -> DaysOff {
+  DaysOff { first: march(first), last: march(last) }
+}
+
+pub fn weekday_crew(days_off: [DaysOff] = [], max_idle_days: Int = 2) -> Frozen<Calendar> {
+  Frozen.of(Calendar("weekdays", [:mon, :tue, :wed, :thu, :fri], days_off, max_idle_days))
 }
 
 // The window has `slack` more days than the job needs, so at -1 it's too short.

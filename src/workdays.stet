@@ -1,0 +1,127 @@
+// A crew's calendar. Its working days are numbered in order, so a job or a shutdown that lasts for
+// centuries costs no more than one that lasts a day.
+import ./calendar { Day }
+
+pub type Weekday = mon | tue | wed | thu | fri | sat | sun
+
+// This includes both ends.
+pub data DaysOff { first: Day, last: Day } where first <= last
+
+pub type IdleDays = Int where it >= 0
+
+// The days from Monday to each weekday that's worked, in order.
+type Week { offsets: List<Int> }
+
+// How many of these weekdays there are from Monday 1969-12-29 until just before this day.
+fn Week.number_of(self, day: Int) -> Int {
+  (day + 3).floor_div(7) * @offsets.size + @offsets.count(offset => offset < (day + 3).floor_mod(7))
+}
+
+fn Week.day_numbered(self, number: Int) -> Int {
+  number.floor_div(@offsets.size) * 7 + @offsets[number.floor_mod(@offsets.size)] - 3
+}
+
+pub type Calendar {
+  pub readonly name: Text,
+  pub readonly weekdays: List<Weekday>,
+  pub readonly days_off: List<DaysOff>,
+  pub readonly max_idle_days: IdleDays,
+  week: Week,
+
+  // The days off, in order and with no overlaps, and the number of the next working day after each.
+  pub readonly breaks: List<DaysOff>,
+  resumes_at: List<Int>,
+
+  // The first days of the breaks that no job may span.
+  shutdowns: List<Day>,
+}
+
+fn merged(days_off: [DaysOff]) -> List<DaysOff> {
+  var breaks = List<DaysOff>()
+  for off in days_off.sorted_by(each => each.first) {
+    if breaks.last() is some(latest) and off.first <= latest.last {
+      breaks[breaks.size - 1] = DaysOff { first: latest.first, last: max(latest.last, off.last) }
+    } else {
+      breaks.push(off)
+    }
+  }
+
+  breaks
+}
+
+pub fn Calendar.new(
+  name: Str,
+  weekdays: [Weekday],
+  days_off: [DaysOff],
+  max_idle_days: IdleDays,
+) -> Calendar {
+  require not weekdays.is_empty()
+
+  week = Week { offsets: Weekday.all.filter(each => weekdays.has(each)).map(each => Int(each)) }
+  breaks = merged(days_off)
+  var resumes_at = List<Int>(), lost = 0
+  for off in breaks {
+    resumes_at.push(week.number_of(off.first) - lost)
+    lost += week.number_of(off.last + 1) - week.number_of(off.first)
+  }
+
+  var made = Calendar {
+    name,
+    weekdays,
+    days_off,
+    max_idle_days,
+    week,
+    breaks,
+    resumes_at,
+    shutdowns: [],
+  }
+
+  for at, number in resumes_at {
+    idle_days = made.day_numbered(number) - made.day_numbered(number - 1) - 1
+    if idle_days > max_idle_days { made.shutdowns.push(breaks[at].first) }
+  }
+
+  made
+}
+
+pub fn Calendar.is_working_day(self, day: Day) -> Bool {
+  begun = @breaks.partition_point(off => off.first <= day)
+  @week.offsets.has((day + 3).floor_mod(7)) and (begun == 0 or @breaks[begun - 1].last < day)
+}
+
+// The number of the first working day from this day on.
+pub fn Calendar.number_of(self, day: Int) -> Int {
+  begun = @breaks.partition_point(off => off.first <= day)
+  if begun == 0 { return @week.number_of(day) }
+
+  resumed = @breaks[begun - 1].last + 1
+  @resumes_at[begun - 1] + @week.number_of(max(day, resumed)) - @week.number_of(resumed)
+}
+
+// The working day that has this number. It may be before the year 1, or after 9999.
+pub fn Calendar.day_numbered(self, number: Int) -> Int {
+  ended = @resumes_at.partition_point(resumed => resumed <= number)
+  if ended == 0 { return @week.day_numbered(number) }
+
+  resumed = @breaks[ended - 1].last + 1
+  @week.day_numbered(@week.number_of(resumed) + number - @resumes_at[ended - 1])
+}
+
+pub fn Calendar.working_days(self, first: Day, last: Day) -> Int {
+  @number_of(last + 1) - @number_of(first)
+}
+
+// Whether there are too many idle days in a row between these two working days.
+pub fn Calendar.idles_too_long(self, first: Day, last: Day) -> Bool {
+  next_shutdown = @shutdowns.partition_point(day => day < first)
+  if @shutdowns.get(next_shutdown) is some(day) and day <= last { return true }
+
+  // Every other gap is one between two weekdays, and those all come up in the first week.
+  start = @week.number_of(first)
+  for number in start..min(start + @week.offsets.size, @week.number_of(last)) {
+    idle_days = @week.day_numbered(number + 1) - @week.day_numbered(number) - 1
+    if idle_days > @max_idle_days { return true }
+  }
+
+  false
+}
