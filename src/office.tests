@@ -1,6 +1,6 @@
 import ./model
 import ./samples { SmallDocket, closed_in_march, march, millbrook }
-import ./samples { mill_bridge, north_bridge, quarry_lane }
+import ./samples { mill_bridge, north_bridge, quarry_lane, weekday_crew }
 
 test "the old module closes both bridges at once, and won't share a street" {
   expect old_dates(millbrook()) == [
@@ -15,6 +15,12 @@ test "the old module closes both bridges at once, and won't share a street" {
 
 test "the old module's dates match the model's" (small: SmallDocket) {
   expect old_dates(small.docket()) == model.old_dates(small.docket())
+}
+
+test "the old module takes no notice of calendars" (small: SmallDocket) {
+  var docket = small.docket()
+  for edit request in docket.requests { request.calendar = weekday_crew() }
+  expect old_dates(docket) == old_dates(small.docket())
 }
 
 test "an answer that's too short or outside a window is refused" {

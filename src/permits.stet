@@ -1,6 +1,7 @@
 // The permits that the office has issued, and the requests that are waiting for dates.
 import ./calendar { Day, monday_of }
 import ./town { Town }
+import ./workdays { Calendar }
 
 // A street that's closed from the first day to the last, including both.
 pub data Closure { street: Size, first: Day, last: Day } where first <= last
@@ -29,9 +30,15 @@ pub data Permit { id: Text, closure: Closure }
 
 pub type Days = Int where it >= 1
 
-// All of the job's days have to fall from `earliest` to `latest`, including both.
-pub data Request { id: Text, street: Size, days: Days, earliest: Day, latest: Day }
-  where earliest <= latest
+// The job's whole closure has to fall from `earliest` to `latest`, including both.
+pub data Request {
+  id: Text,
+  street: Size,
+  days: Days,  // These are working days.
+  earliest: Day,
+  latest: Day,
+  calendar: Frozen<Calendar>? = none,  // With none, every day is a working day.
+} where earliest <= latest
 
 // All that the office knows. The requests are in application order.
 pub data Docket {
@@ -77,16 +84,20 @@ pub fn Request.can_start_on(self, start: Int) -> Bool { @earliest <= start <= @l
 
 pub fn Request.closure_from(self, start: Int) -> Closure {
   require @can_start_on(start)
-  claim @is_met_by(result)
+  claim if @calendar is none { @is_met_by(result) }
 
   Closure { street: @street, first: start, last: start + @days - 1 }
 }
 
 pub fn Request.is_met_by(self, closure: Closure) -> Bool {
-  closure.street == @street
-    and closure.last - closure.first + 1 == @days
-    and @earliest <= closure.first
-    and closure.last <= @latest
+  if closure.street != @street or closure.first < @earliest or closure.last > @latest {
+    return false
+  }
+
+  match @calendar {
+    some(crew) => crew.is_kept_by(closure.first, closure.last, @days)
+    none => closure.days() == @days
+  }
 }
 
 // Whether there's an entry for each request, and each one with dates got what it asked for.

@@ -9,14 +9,18 @@ pub type Schedule { pub readonly docket: Docket, pub readonly dates: Dates }
   claim keeps_routes_open(@docket, @dates)
   claim keeps_out_of_history(@docket, @dates)
 
-// Each job that has dates gets all its days in a row, on its own street and inside its window.
+// Each job that has dates gets all its working days in one closure that its calendar allows, on its
+// own street and inside its window.
 spec fn are_whole_jobs(requests: [Request], dates: [Closure?]) -> Bool {
   dates.size == requests.size and every job, request in requests {
     if dates[job] is some(closure) {
       closure.street == request.street
-        and closure.last == closure.first + (request.days - 1)
         and request.earliest <= closure.first
         and closure.last <= request.latest
+        and match request.calendar {
+          some(crew) => crew.allows(closure.first, closure.last, request.days)
+          none => closure.last == closure.first + (request.days - 1)
+        }
     }
   }
 }

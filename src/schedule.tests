@@ -1,4 +1,5 @@
 import ./samples { closed_in_march, mill_bridge, millbrook, north_bridge, quarry_lane }
+import ./samples { off_in_march, weekday_crew }
 
 // The positions of three of Millbrook's requests.
 const deck = 0
@@ -21,6 +22,24 @@ test "a job may touch either end of its window, but not pass it" {
 test "a job has to get its own street and its own number of days" {
   expect not is_accepted([(deck, closed_in_march(north_bridge, 1, 5))])
   expect not is_accepted([(deck, closed_in_march(mill_bridge, 1, each(4, 6)))])
+}
+
+// The deck takes five days. Its crew has weekends off, and Friday the 19th.
+fn suits_deck_crew(first: Int, last: Int) -> Bool {
+  var docket = millbrook(), dates = List<Closure?>.filled(6, none)
+  docket.requests[deck].calendar = weekday_crew([off_in_march(19, 19)])
+  dates[deck] = closed_in_march(mill_bridge, first, last)
+  Schedule.checked(docket, dates) is not none
+}
+
+test "a job has to get exactly its working days, and begin and end on one" {
+  expect suits_deck_crew(1, 5) and suits_deck_crew(4, 10)
+  expect not suits_deck_crew(4, each(8, 9, 11))
+  expect not suits_deck_crew(1, 6) and not suits_deck_crew(7, 12)
+}
+
+test "a job may be idle for as long as its calendar allows, and no longer" {
+  expect suits_deck_crew(12, 18) and not suits_deck_crew(15, 22)
 }
 
 test "one day with both bridges closed is refused" {

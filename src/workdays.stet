@@ -1,6 +1,6 @@
 // A crew's calendar. Its working days are numbered in order, so a job or a shutdown that lasts for
 // centuries costs no more than one that lasts a day.
-import ./calendar { Day }
+import ./calendar { Day, is_monday }
 
 pub type Weekday = mon | tue | wed | thu | fri | sat | sun
 
@@ -35,10 +35,52 @@ pub type Calendar {
   // The first days of the breaks that no job may span.
   shutdowns: List<Day>,
 }
+  claim are_apart(@breaks)
+  claim every day: Int { is_off(@breaks, day) == is_off(@days_off, day) }
+
+spec fn is_off(days_off: [DaysOff], day: Int) -> Bool {
+  any off in days_off { off.first <= day <= off.last }
+}
+
+spec fn are_apart(breaks: [DaysOff]) -> Bool {
+  every j in 0..breaks.size {
+    every i in 0..j { breaks[i].last < breaks[j].first }
+  }
+}
+
+pub spec fn Calendar.works_on(self, day: Int) -> Bool {
+  not is_off(@days_off, day) and any weekday in @weekdays { is_monday(day - Int(weekday)) }
+}
+
+// Whether these dates begin and end on a working day, hold exactly this many of them, and have no
+// run of idle days that's too long.
+pub spec fn Calendar.allows(self, first: Int, last: Int, days: Int) -> Bool {
+  @works_on(first)
+    and @works_on(last)
+    and range_list(first, last + 1).count(day => @works_on(day)) == days
+    and not @has_long_idle_run(first, last + 1)
+}
+
+// This is about the days from `first` up to `end`, which isn't included.
+spec fn Calendar.has_long_idle_run(self, first: Int, end: Int) -> Bool {
+  any from in first..end - @max_idle_days { @is_idle(from, from + @max_idle_days + 1) }
+}
+
+spec fn Calendar.is_idle(self, first: Int, end: Int) -> Bool {
+  every day in first..end { not @works_on(day) }
+}
 
 fn merged(days_off: [DaysOff]) -> List<DaysOff> {
+  claim are_apart(result)
+  claim every day: Int { is_off(result, day) == is_off(days_off, day) }
+
+  by_start = days_off.sorted_by(each => each.first)
   var breaks = List<DaysOff>()
-  for off in days_off.sorted_by(each => each.first) {
+  for at, off in by_start {
+    invariant are_apart(breaks)
+    invariant every day: Int { is_off(breaks, day) == is_off(by_start[..at], day) }
+    invariant every begun in breaks { at > 0 and begun.first <= by_start[at - 1].first }
+
     if breaks.last() is some(latest) and off.first <= latest.last {
       breaks[breaks.size - 1] = DaysOff { first: latest.first, last: max(latest.last, off.last) }
     } else {
@@ -56,6 +98,8 @@ pub fn Calendar.new(
   max_idle_days: IdleDays,
 ) -> Calendar {
   require not weekdays.is_empty()
+  claim result.name == name and result.max_idle_days == max_idle_days
+  claim result.weekdays == weekdays and result.days_off == days_off
 
   week = Week { offsets: Weekday.all.filter(each => weekdays.has(each)).map(each => Int(each)) }
   breaks = merged(days_off)
@@ -85,8 +129,35 @@ pub fn Calendar.new(
 }
 
 pub fn Calendar.is_working_day(self, day: Day) -> Bool {
+  claim result == @works_on(day)
+
   begun = @breaks.partition_point(off => off.first <= day)
-  @week.offsets.has((day + 3).floor_mod(7)) and (begun == 0 or @breaks[begun - 1].last < day)
+  @weekdays.any(weekday => Int(weekday) == (day + 3).floor_mod(7))
+    and (begun == 0 or @breaks[begun - 1].last < day)
+}
+
+// This is the last check on a job's dates. It goes a day at a time, so that it doesn't rely on the
+// numbering that the search chose them by.
+pub fn Calendar.is_kept_by(self, first: Day, last: Day, days: Int) -> Bool {
+  require first <= last
+  claim result == @allows(first, last, days)
+
+  var worked = 0, idle_since: Int = first
+  for day in first..last + 1 {
+    invariant worked == range_list(first, day).count(each => @works_on(each))
+    invariant first <= idle_since <= day and @is_idle(idle_since, day)
+    invariant idle_since == first or @works_on(idle_since - 1)
+    invariant not @has_long_idle_run(first, day)
+
+    if @is_working_day(day) {
+      worked += 1
+      idle_since = day + 1
+    } else if day - idle_since >= @max_idle_days {
+      return false
+    }
+  }
+
+  worked == days and @is_working_day(first) and @is_working_day(last)
 }
 
 // The number of the first working day from this day on.

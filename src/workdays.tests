@@ -36,8 +36,12 @@ test "working days and idle days are counted as the model counts them" (seed: In
     for last in first..start + 40 {
       count = model.working_days(crew, first, last)
       expect crew.working_days(first, last) == count
-      if not model.works_on(crew, first) or not model.works_on(crew, last) { continue }
+      if not model.works_on(crew, first) or not model.works_on(crew, last) {
+        expect not crew.is_kept_by(first, last, count)
+        continue
+      }
 
+      expect crew.is_kept_by(first, last, count) != model.idles_too_long(crew, first, last)
       expect crew.day_numbered(crew.number_of(first) + count - 1) == last
       expect crew.idles_too_long(first, last) == model.idles_too_long(crew, first, last)
     }
