@@ -75,6 +75,16 @@ pub fn draw_docket(edit rng: Rng) -> Docket {
   Docket { town, weekly_detour_limit: u64(rng.below(40)), issued, requests }
 }
 
+// Gives most of the jobs one of two calendars, whose days off lie in the `span` days from `start`.
+pub fn with_calendars(edit rng: Rng, take docket: Docket, start: Int, span: Int) -> Docket {
+  crews = List.filled_by(2, _ => draw_calendar(edit rng, start, span))
+  for edit request in docket.requests {
+    if rng.chance(0.8) { request.calendar = crews[rng.below(2)] }
+  }
+
+  docket
+}
+
 // Permits that nearly always cut off a neighborhood, since they all begin within two days. There's
 // often more than one set of streets to blame.
 pub fn draw_blocked_docket(edit rng: Rng) -> Docket {

@@ -70,18 +70,18 @@ pub fn mondays_of(closures: [Closure]) -> List<Int> {
 }
 
 // With no calendar, every day is a working day.
-pub fn works_on(crew: Calendar?, day: Int) -> Bool {
+pub fn works_on(crew: Frozen<Calendar>?, day: Int) -> Bool {
   some(calendar) = crew else return true
   weekday = time.Date.from_day_number(day).weekday()
   calendar.weekdays.any(each => Int(each) + 1 == weekday)
     and not calendar.days_off.any(off => off.first <= day <= off.last)
 }
 
-pub fn working_days(crew: Calendar?, first: Int, last: Int) -> Int {
+pub fn working_days(crew: Frozen<Calendar>?, first: Int, last: Int) -> Int {
   List.filled_by(last - first + 1, offset => first + offset).count(day => works_on(crew, day))
 }
 
-pub fn idles_too_long(crew: Calendar?, first: Int, last: Int) -> Bool {
+pub fn idles_too_long(crew: Frozen<Calendar>?, first: Int, last: Int) -> Bool {
   some(calendar) = crew else return false
   var in_a_row = 0
   for day in first..=last {
@@ -90,6 +90,20 @@ pub fn idles_too_long(crew: Calendar?, first: Int, last: Int) -> Bool {
   }
 
   false
+}
+
+// The job's dates if it starts on this day and works until it's done, if those are allowed.
+pub fn dates_from(request: Request, first: Int) -> Closure? {
+  if first < request.earliest or not works_on(request.calendar, first) { return none }
+  var worked = 0
+  for last in first..=request.latest {
+    if works_on(request.calendar, last) { worked += 1 }
+    if worked < request.days { continue }
+    if idles_too_long(request.calendar, first, last) { return none }
+    return Closure { street: request.street, first, last }
+  }
+
+  none
 }
 
 // The closures that stand if these dates are granted.
@@ -148,16 +162,16 @@ pub fn cheapest(
   longest_wait: Int = Int.max_value(),
 ) -> Closure? {
   var choices = List<(Int, Int, Int)>()
-  for first in request.earliest..request.latest - request.days + 2 {
+  for first in request.earliest..=request.latest {
     if choices.first() is some((_, _, soonest)) and first - soonest > longest_wait { break }
-    closure = Closure { street: request.street, first, last: first + request.days - 1 }
+    closure = dates_from(request, first) else continue
     meters = added_meters(town, limit, others, closure) else continue
-    days = List.filled_by(request.days, offset => first + offset)
-    choices.push((meters, days.count(day => not closed_on(others, day).has(request.street)), first))
+    unshared = days_of(closure).count(day => not closed_on(others, day).has(request.street))
+    choices.push((meters, unshared, first))
   }
 
   (_, _, first) = try choices.min()
-  Closure { street: request.street, first, last: first + request.days - 1 }
+  dates_from(request, first)
 }
 
 // Whether the dates keep the first four rules in NOTES.md.
@@ -166,9 +180,7 @@ pub fn keeps_rules(docket: Docket, dates: Dates) -> Bool {
   var closures = copy issued
   for job, request in docket.requests {
     closure = dates[job] else continue
-    days = List.filled_by(request.days, offset => closure.first + offset)
-    if closure.street != request.street or days.last() != closure.last { return false }
-    if not days.all(day => request.earliest <= day <= request.latest) { return false }
+    if dates_from(request, closure.first) != closure { return false }
     closures.push(closure)
   }
 
@@ -197,13 +209,13 @@ fn cost(docket: Docket, dates: Dates) -> (Int, Int) {
 }
 
 // This job and those that overlap it, directly or through each other, leaving out any longer ones.
-fn group_of(docket: Docket, dates: Dates, job: Size, closure: Closure) -> List<(Size, Closure)> {
+fn group_of(dates: Dates, job: Size, closure: Closure) -> List<(Size, Closure)> {
   var group: List<(Size, Closure)> = [(job, closure)]
   for _ in dates {
-    for other, request in docket.requests {
-      theirs = dates[other] else continue
+    for other, granted in dates {
+      theirs = granted else continue
       overlaps = group.any(((_, ours)) => ours.first <= theirs.last and theirs.first <= ours.last)
-      if overlaps and request.days <= docket.requests[job].days {
+      if overlaps and theirs.last - theirs.first <= closure.last - closure.first {
         _ = group.push_unique((other, theirs))
       }
     }
@@ -218,9 +230,10 @@ fn expect_no_needless_wait(docket: Docket, dates: Dates, group: [(Size, Closure)
   for days in 1..Int.max_value() {
     for (job, closure) in group {
       if closure.first - days < docket.requests[job].earliest { return }
-      sooner[job] = Closure { ..closure, first: closure.first - days, last: closure.last - days }
+      sooner[job] = dates_from(docket.requests[job], closure.first - days)
     }
 
+    if group.any(((job, _)) => sooner[job] is none) { continue }
     expect not keeps_rules(docket, sooner) or cost(docket, sooner) > cost(docket, dates)
   }
 }
@@ -231,8 +244,8 @@ fn has_long_wait(docket: Docket, dates: Dates) -> Bool {
     closure = dates[job] else continue
     var sooner = copy dates
     for first in request.earliest..closure.first - 56 {
-      sooner[job] = Closure { ..closure, first, last: first + request.days - 1 }
-      if keeps_rules(docket, sooner) { return true }
+      sooner[job] = dates_from(request, first)
+      if sooner[job] is not none and keeps_rules(docket, sooner) { return true }
     }
   }
 
@@ -245,7 +258,7 @@ pub fn expect_fair_waits(docket: Docket, dates: Dates) {
   for job, granted in dates {
     if granted is some(closure) {
       expect_no_needless_wait(docket, dates, [(job, closure)])
-      expect_no_needless_wait(docket, dates, group_of(docket, dates, job, closure))
+      expect_no_needless_wait(docket, dates, group_of(dates, job, closure))
     }
   }
 }
@@ -278,8 +291,8 @@ pub fn optimum(
   request = requests.first() else return (0, [], 0)
   skipping = optimum(town, limit, others, requests[1..])
   var best = (skipping.0 + 1, [true] + skipping.1, skipping.2)
-  for first in request.earliest..request.latest - request.days + 2 {
-    closure = Closure { street: request.street, first, last: first + request.days - 1 }
+  for first in request.earliest..=request.latest {
+    closure = dates_from(request, first) else continue
     meters = added_meters(town, limit, others, closure) else continue
     rest = optimum(town, limit, others + [closure], requests[1..])
     best = min(best, (rest.0, [false] + rest.1, meters + rest.2))

@@ -1,9 +1,9 @@
 // Where one job or one group of jobs can go, while the other closures stay where they are.
 import random { Rng }
-import ./calendar { Day, monday_of }
+import ./calendar { monday_of }
 import ./detours { Meter }
 import ./permits { Closure, Request }
-import ./shifts
+import ./shifts { Mover }
 import ./timeline { Timeline }
 
 // A job starts at most this many days after the first date on which it fits.
@@ -12,7 +12,7 @@ const longest_wait = 56
 pub type Openings {
   request: Request,
   weekly_limit: i128,
-  starts: List<Day>,
+  choices: List<Closure>,  // These keep the job's window and its calendar, and are in order.
 
   // The other closures, by themselves and with the job's street closed for all of its window.
   without_job: Timeline,
@@ -25,24 +25,22 @@ pub fn Openings.new(request: Request, others: [Closure], weekly_limit: i128) -> 
   Openings {
     request,
     weekly_limit,
-    starts: starts_worth_trying(request, nearby),
+    choices: dates_worth_trying(request, nearby),
     without_job: Timeline(nearby),
     with_job: Timeline(nearby + [window]),
   }
 }
 
-fn starts_worth_trying(request: Request, others: [Closure]) -> List<Day> {
-  if not request.can_start_on(request.earliest) { return [] }
-
-  soonest = request.closure_from(request.earliest)
-  spare_days = request.latest - soonest.last
-  shifts.worth_trying([soonest], others, 0, spare_days).map(shift => soonest.first + shift)
+fn dates_worth_trying(request: Request, others: [Closure]) -> List<Closure> {
+  last_start = request.last_start() else return []
+  start = request.earliest
+  shifts.worth_trying([Mover { request, start }], others, 0, last_start - start)
+    .filter_map(shift => request.closure_from(start + shift))
 }
 
-// What the job adds to the detours if it starts on this day. That's none if it would cut off a
+// What the job adds to the detours if it gets these dates. That's none if it would cut off a
 // neighborhood, or add to a week that then exceeds the limit.
-pub fn Openings.added_meters(self, edit meter: Meter, start: Day) -> i128? {
-  closure = @request.closure_from(start)
+pub fn Openings.added_meters(self, edit meter: Meter, closure: Closure) -> i128? {
   var total: i128 = 0, monday: Int = monday_of(closure.first)
   while monday <= closure.last {
     first = max(monday, closure.first)
@@ -65,44 +63,44 @@ pub fn Openings.added_meters(self, edit meter: Meter, start: Day) -> i128? {
   total
 }
 
-fn Openings.first_fit(self, edit meter: Meter) -> Day? {
-  @starts.first_where(start => @added_meters(edit meter, start) is not none)
+fn Openings.first_fit(self, edit meter: Meter) -> Closure? {
+  @choices.first_where(closure => @added_meters(edit meter, closure) is not none)
 }
 
 pub fn Openings.has_any(self, edit meter: Meter) -> Bool { @first_fit(edit meter) is not none }
 
 // Leaves only the starts that are at most `longest_wait` days after the first that fits.
 pub fn Openings.limit_wait(edit self, edit meter: Meter) {
-  first = @first_fit(edit meter) else return
-  spare_days = @request.latest - @request.closure_from(first).last
-  @starts = List.filled_by(min(longest_wait, spare_days) + 1, wait => first + wait)
+  soonest = @first_fit(edit meter) else return
+  @choices = List
+    .filled_by(longest_wait + 1, wait => soonest.first + wait)
+    .filter_map(start => @request.closure_from(start))
 }
 
 // Dates on which the job fits, chosen at random.
 pub fn Openings.draw(self, edit meter: Meter, edit rng: Rng) -> Closure? {
-  var starts = copy @starts
-  rng.shuffle(edit starts)
-  start = try starts.first_where(each => @added_meters(edit meter, each) is not none)
-  @request.closure_from(start)
+  var choices = copy @choices
+  rng.shuffle(edit choices)
+  choices.first_where(closure => @added_meters(edit meter, closure) is not none)
 }
 
 // The job's days on which no other job has its street closed anyway.
-fn Openings.unshared_days(self, start: Day) -> Int {
+fn Openings.unshared_days(self, closure: Closure) -> Int {
   var unshared = 0
-  @without_job.each_part(start, start + @request.days - 1, (streets, days) => {
+  @without_job.each_part(closure.first, closure.last, (streets, days) => {
     if not streets.has(@request.street) { unshared += days }
   })
 
   unshared
 }
 
-// The dates that add the least detour. Ties go to those that share the most days with other jobs on
-// the street, and then to the earliest.
+// The dates that add the least detour. Ties go to those that add the fewest days of closed streets,
+// and then to the earliest.
 pub fn Openings.cheapest(self, edit meter: Meter) -> Closure? {
   var best: Closure? = none, least = i128.max_value()
-  for (_, start) in @starts.map(start => (@unshared_days(start), start)).sorted() {
-    added = @added_meters(edit meter, start) else continue
-    if added < least { (best, least) = (@request.closure_from(start), added) }
+  for (_, at) in List.filled_by(@choices.size, at => (@unshared_days(@choices[at]), at)).sorted() {
+    added = @added_meters(edit meter, @choices[at]) else continue
+    if added < least { (best, least) = (@choices[at], added) }
 
     // Nothing can beat this, and measuring the rest would take most of the program's time.
     if least == 0 { break }
@@ -123,32 +121,33 @@ fn added_by(
     Closure { street, first, last } = closure
     request = Request { id: "", street, days: closure.days(), earliest: first, latest: last }
     openings = Openings(request, standing, weekly_limit)
-    meters += try openings.added_meters(edit meter, first)
-    days += openings.unshared_days(first)
+    meters += try openings.added_meters(edit meter, closure)
+    days += openings.unshared_days(closure)
     standing.push(closure)
   }
 
   (meters, days)
 }
 
-// The lowest shift, from `-most_days` to 0, at which the whole group fits and adds no more than
-// now.
-pub fn earliest_shift(
-  group: [Closure],
+// The group's earliest dates, up to `most_days` sooner, on which it fits and adds no more than now.
+pub fn earliest_dates(
+  group: [Mover],
   most_days: Int,
   others: [Closure],
   weekly_limit: i128,
   edit meter: Meter,
-) -> Int {
-  reach = group.map(closure => Closure { ..closure, first: closure.first - most_days })
+) -> List<Closure> {
+  current = shifts.shifted(group, 0) else panic("a job's dates keep its window and its calendar")
+  reach = current.map(closure => Closure { ..closure, first: closure.first - most_days })
   nearby = others.filter(other => reach.any(closure => closure.shares_a_week_with(other)))
 
   // It fits where it is, unless Python finds that reopening a street can lengthen a detour.
-  now = added_by(group, nearby, weekly_limit, edit meter) else return 0
+  now = added_by(current, nearby, weekly_limit, edit meter) else return current
   for shift in shifts.worth_trying(group, nearby, -most_days, -1) {
-    added = added_by(group.map(closure => closure.shifted(shift)), nearby, weekly_limit, edit meter)
-    if added is some(sooner) and sooner <= now { return shift }
+    sooner = shifts.shifted(group, shift) else continue
+    added = added_by(sooner, nearby, weekly_limit, edit meter) else continue
+    if added <= now { return sooner }
   }
 
-  0
+  current
 }

@@ -1,4 +1,5 @@
 import random
+import ./drawn { draw_calendar }
 import ./model
 import ./samples { SmallDocket, closed_in_march, march, millbrook }
 import ./samples { hill_road, mill_bridge, north_bridge, orchard_close }
@@ -71,11 +72,42 @@ test "the starts that are skipped in a long window are never the best" {
     limit = rng.below(12_000)
     var openings = Openings(request, others, limit)
     expect openings.cheapest(edit meter) == model.cheapest(town, limit, others, request)
-    if openings.starts.size <= request.last_start() - request.earliest { with_gaps += 1 }
+    if openings.choices.size <= request.latest - days + 1 - request.earliest { with_gaps += 1 }
 
     openings.limit_wait(edit meter)
     expect openings.cheapest(edit meter) == model.cheapest(town, limit, others, request, 56)
   }
 
   expect with_gaps > 80
+}
+
+test "with a calendar too, the starts that are skipped are never the best" {
+  set_time_limit(120s)
+  town = millbrook().town
+  var meter = Meter(town), rng = random.new(2), placed = 0
+  for _ in 0..150 {
+    others = List.filled_by(rng.below(3), _ => {
+      first = rng.below(250)
+      Closure { street: rng.below(8), first, last: first + rng.below(150) }
+    })
+
+    request = Request {
+      id: "R",
+      street: rng.below(8),
+      days: rng.between(1, if rng.chance(0.6) { 8 } else { 40 }),
+      earliest: rng.below(7),
+      latest: 320,
+      calendar: draw_calendar(edit rng, 0, 320),
+    }
+
+    limit = rng.below(12_000)
+    var openings = Openings(request, others, limit)
+    expect openings.cheapest(edit meter) == model.cheapest(town, limit, others, request)
+    if openings.has_any(edit meter) { placed += 1 }
+
+    openings.limit_wait(edit meter)
+    expect openings.cheapest(edit meter) == model.cheapest(town, limit, others, request, 56)
+  }
+
+  expect placed > 60
 }

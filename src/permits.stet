@@ -14,10 +14,6 @@ pub spec fn is_open(closures: [Closure], street: Int, day: Int) -> Bool {
 
 pub fn Closure.days(self) -> Int { @last - @first + 1 }
 
-pub fn Closure.shifted(self, days: Int) -> Closure {
-  Closure { street: @street, first: @first + days, last: @last + days }
-}
-
 pub fn Closure.is_shared_with(self, other: Closure) -> Bool {
   @street == other.street and @first <= other.last and other.first <= @last
 }
@@ -77,16 +73,37 @@ pub fn Request.window(self) -> Closure {
   Closure { street: @street, first: @earliest, last: @latest }
 }
 
-// This is before `earliest` if the job is longer than its window.
-pub fn Request.last_start(self) -> i128 { i128(@latest) - (@days - 1) }
+// The number of the first working day from this day on. Each has the number after the last one's.
+pub fn Request.number_of(self, day: Int) -> Int {
+  if @calendar is some(crew) { crew.number_of(day) } else { day }
+}
 
-pub fn Request.can_start_on(self, start: Int) -> Bool { @earliest <= start <= @last_start() }
+pub fn Request.day_numbered(self, number: Int) -> Int {
+  if @calendar is some(crew) { crew.day_numbered(number) } else { number }
+}
 
-pub fn Request.closure_from(self, start: Int) -> Closure {
-  require @can_start_on(start)
-  claim if @calendar is none { @is_met_by(result) }
+pub fn Request.working_days(self, first: Day, last: Day) -> Int {
+  if @calendar is some(crew) { crew.working_days(first, last) } else { last - first + 1 }
+}
 
-  Closure { street: @street, first: start, last: start + @days - 1 }
+// The last day on which the job could start and still finish in its window, however idle it is.
+pub fn Request.last_start(self) -> Int? {
+  if @working_days(@earliest, @latest) < @days { return none }
+  @day_numbered(@number_of(@latest + 1) - @days)
+}
+
+// The job's dates if it starts on this day, or none if they'd break its window or its calendar.
+pub fn Request.closure_from(self, start: Int) -> Closure? {
+  claim if result is some(closure) and @calendar is none { @is_met_by(closure) }
+
+  if not (@earliest <= start <= @latest) or @working_days(start, @latest) < @days { return none }
+  last = @day_numbered(@number_of(start) + @days - 1)
+  if @calendar is some(crew)
+      and (not crew.is_working_day(start) or crew.idles_too_long(start, last)) {
+    return none
+  }
+
+  Closure { street: @street, first: start, last }
 }
 
 pub fn Request.is_met_by(self, closure: Closure) -> Bool {

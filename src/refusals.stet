@@ -14,7 +14,7 @@ pub fn refusal(schedule: Schedule, job: Size, edit meter: Meter) -> Refusal {
   require schedule.dates[job] is none
 
   request = schedule.docket.requests[job]
-  if not request.can_start_on(request.earliest) { return :too_long }
+  if request.days > request.window().days() { return :too_long }
   if not meter.daily([request.street]).cut_off.is_empty() { return :only_route }
 
   unlimited = Openings(request, schedule.docket.closures_with(schedule.dates), i128.max_value())

@@ -3,9 +3,9 @@
 import random
 import ./calendar
 import ./detours { Meter }
-import ./openings { Openings, earliest_shift }
+import ./openings { Openings, earliest_dates }
 import ./permits { Closure, Dates, Docket }
-import ./shifts
+import ./shifts { Mover }
 import ./timeline { Timeline }
 
 // Lower is better, and each field only settles the ties of those above it.
@@ -68,7 +68,7 @@ fn Search.openings_alone(self, job: Size) -> Openings {
 
 // Gives a job that has no dates these ones, if they fit.
 fn Search.try_dates(edit self, job: Size, closure: Closure) {
-  if @openings(job).added_meters(edit @meter, closure.first) is not none { @dates[job] = closure }
+  if @openings(job).added_meters(edit @meter, closure) is not none { @dates[job] = closure }
 }
 
 fn Search.move_to_cheapest(edit self, job: Size) {
@@ -81,21 +81,23 @@ fn Search.move_to_cheapest(edit self, job: Size) {
   @dates[job] = openings.cheapest(edit @meter)
 }
 
-// Moves these jobs earlier by the same number of days, as far as it can at no more cost. Jobs that
+// Starts these jobs earlier by the same number of days, as far as it can at no more cost. Jobs that
 // overlap are often cheaper together, so that none of them would gain by going alone.
 fn Search.bring_forward(edit self, group: [Size]) {
-  closures = group.map(job => @dates[job] else panic("a group's jobs have dates"))
-  var least_wait = Int.max_value()
-  for at, job in group {
-    least_wait = min(least_wait, closures[at].first - @docket.requests[job].earliest)
+  var movers = List<Mover>(), least_wait = Int.max_value()
+  for job in group {
+    request = @docket.requests[job]
+    closure = @dates[job] else panic("a group's jobs have dates")
+    movers.push(Mover { request, start: closure.first })
+    least_wait = min(least_wait, closure.first - request.earliest)
   }
 
   if least_wait == 0 { return }
 
   for job in group { @dates[job] = none }
   others = @docket.closures_with(@dates)
-  shift = earliest_shift(closures, least_wait, others, @docket.weekly_detour_limit, edit @meter)
-  for at, job in group { @dates[job] = closures[at].shifted(shift) }
+  closures = earliest_dates(movers, least_wait, others, @docket.weekly_detour_limit, edit @meter)
+  for at, job in group { @dates[job] = closures[at] }
 }
 
 // Moves one job or one group at a time until none can do better, and no job that's left out can get
@@ -208,7 +210,10 @@ pub fn find_dates(docket: Docket, old_dates: Dates, rounds: Size) -> Dates {
   }
 
   for job, granted in old_dates {
-    if granted is some(closure) { search.try_dates(job, closure) }
+    // The old module knows no calendars, so its dates may not be the job's to take.
+    if granted is some(closure) and docket.requests[job].closure_from(closure.first) == closure {
+      search.try_dates(job, closure)
+    }
   }
 
   search.settle()

@@ -1,9 +1,10 @@
 import ./calendar { Day }
+import ./drawn { with_calendars }
 import ./model
 import ./office { old_dates }
 import ./permits { Permit, Request }
 import ./planner { default_rounds }
-import ./samples { closed_in_march, march, millbrook }
+import ./samples { closed_in_march, march, millbrook, weekday_crew }
 import ./samples { hill_road, hospital_road, mill_bridge, north_bridge, quarry_lane }
 import ./town { Street }
 
@@ -180,6 +181,30 @@ test "no job could start more than 56 days sooner, however the others end up" {
   var rng = random.new(7)
   for _ in 0..60 {
     docket = draw_patient_docket(edit rng)
+    model.expect_every_rule(docket, find_dates(docket, old_dates(docket), rng.below(20)))
+  }
+}
+
+fn on_weekdays(request: Request) -> Request { Request { ..request, calendar: weekday_crew() } }
+
+test "a job waits for Monday, unless its window makes it span a weekend" {
+  expect found([on_weekdays(in_march(mill_bridge, 3, 4, 21))])
+    == [closed_in_march(mill_bridge, 8, 10)]
+  expect found([on_weekdays(in_march(mill_bridge, 3, 4, 9))])
+    == [closed_in_march(mill_bridge, 4, 8)]
+}
+
+test "a street that's idle over the weekend still keeps the other bridge open" {
+  deck = on_weekdays(in_march(mill_bridge, 2, 5, 8))
+  expect found([deck, in_march(north_bridge, 1, 6, 7)])
+    == [closed_in_march(mill_bridge, 5, 8), none]
+}
+
+test "every rule holds for jobs with calendars, alone and in groups" {
+  set_time_limit(120s)
+  var rng = random.new(8)
+  for _ in 0..100 {
+    docket = with_calendars(edit rng, draw_patient_docket(edit rng), march(1), 150)
     model.expect_every_rule(docket, find_dates(docket, old_dates(docket), rng.below(20)))
   }
 }

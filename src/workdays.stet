@@ -29,8 +29,8 @@ pub type Calendar {
   week: Week,
 
   // The days off, in order and with no overlaps, and the number of the next working day after each.
-  pub readonly breaks: List<DaysOff>,
-  resumes_at: List<Int>,
+  breaks: List<DaysOff>,
+  pub readonly resumes_at: List<Int>,
 
   // The first days of the breaks that no job may span.
   shutdowns: List<Day>,
