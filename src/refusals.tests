@@ -1,10 +1,12 @@
 import ./permits { Docket, Request }
 import ./planner
 import ./samples { march, mill_bridge, millbrook, north_bridge, orchard_close, quarry_lane }
+import ./samples { off_in_march, weekday_crew }
+import ./workdays { Calendar }
 
 // The window is the five days for which an issued permit closes Hill Road.
-fn refusal_of(street: Size, days: Int) -> Refusal {
-  request = Request { id: "R", street, days, earliest: march(8), latest: march(12) }
+fn refusal_of(street: Size, days: Int, calendar: Frozen<Calendar>? = none) -> Refusal {
+  request = Request { id: "R", street, days, earliest: march(8), latest: march(12), calendar }
   docket = Docket { ..millbrook(), requests: [request] }
   var meter = Meter(docket.town)
   refusal(planner.plan(docket, [none]), 0, edit meter)
@@ -15,6 +17,33 @@ test "each reason is given where it applies" {
   expect refusal_of(orchard_close, 1) == :only_route
   expect refusal_of(quarry_lane, 1) == :cuts_off_together
   expect refusal_of(mill_bridge, 5) == :over_limit
+}
+
+test "a calendar's reasons come after the window's length, and before the street's" {
+  crew = weekday_crew([off_in_march(10, 10)], max_idle_days: 0)
+  expect refusal_of(orchard_close, each(6, Int.max_value()), crew) == :too_long
+  expect refusal_of(orchard_close, 5, crew) == :too_few_days
+  expect refusal_of(orchard_close, each(3, 4), crew) == :idle_too_long
+  expect refusal_of(orchard_close, 2, crew) == :only_route
+}
+
+test "the last reasons are judged on the dates that keep the calendar" {
+  // Quarry Lane could close on the weekend after Hill Road reopens, but its crew is off then.
+  request = Request {
+    id: "R",
+    street: quarry_lane,
+    days: 1,
+    earliest: march(8),
+    latest: march(14),
+    calendar: weekday_crew(),
+  }
+
+  docket = Docket { ..millbrook(), requests: [request] }
+  var meter = Meter(docket.town)
+  expect refusal(planner.plan(docket, [none]), 0, edit meter) == :cuts_off_together
+
+  // Two days on Mill Bridge are within the limit, but not with three idle days between them.
+  expect refusal_of(mill_bridge, 2, weekday_crew([off_in_march(9, 11)], 3)) == :over_limit
 }
 
 test "another applicant's job counts toward cutting a neighborhood off" {
