@@ -5,6 +5,7 @@ import unicode
 import ./calendar { Day }
 import ./permits { Closure, Days, Docket, Permit, Request }
 import ./town { Meters, Neighborhood, Street, Town }
+import ./workdays { Calendar, DaysOff, IdleDays, Weekday }
 
 pub data InvalidInput { message: Text }
 
@@ -20,10 +21,33 @@ data NeighborhoodEntry is Json { name: Name, junction: Name }
 data PermitEntry is Json { id: Name, street: Name, first_day: Date, last_day: Date }
   where first_day <= last_day, "last_day is before first_day"
 
-data RequestEntry is Json { id: Name, street: Name, days: Days, earliest: Date, latest: Date }
-  where earliest <= latest, "latest is before earliest"
+data RequestEntry {
+  id: Name,
+  street: Name,
+  days: Days,
+  earliest: Date,
+  latest: Date,
+  calendar: Name?,
+} where earliest <= latest, "latest is before earliest"
 
-// No field has a default, since a forgotten list would silently drop the rule that it feeds.
+RequestEntry is Json { null_is_none = false }
+
+type Weekdays = List<Weekday>
+  where not it.is_empty(), "can't be empty",
+    Weekday.all.all(day => it.count(each => each == day) <= 1), "can't repeat a day"
+
+data DaysOffEntry is Json { first_day: Date, last_day: Date }
+  where first_day <= last_day, "last_day is before first_day"
+
+data CalendarEntry is Json {
+  name: Name,
+  weekdays: Weekdays,
+  days_off: List<DaysOffEntry>,
+  max_idle_days: IdleDays,
+}
+
+// A forgotten list would silently drop the rule that it feeds, so only `calendars` has a default.
+// If that one is forgotten, a request that names a calendar is refused.
 data Document is Json {
   hospital: Name,
   weekly_detour_limit: u64,
@@ -31,6 +55,7 @@ data Document is Json {
   neighborhoods: List<NeighborhoodEntry>,
   issued: List<PermitEntry>,
   requests: List<RequestEntry>,
+  calendars: List<CalendarEntry> = [],
 }
 
 // The names of one kind of thing, numbered in the order in which they were added.
@@ -124,13 +149,41 @@ spec fn are_same_permits(permits: [Permit], entries: [PermitEntry], town: Town) 
   }
 }
 
-spec fn are_same_requests(requests: [Request], entries: [RequestEntry], town: Town) -> Bool {
+spec fn is_same_calendar(crew: Calendar, entry: CalendarEntry) -> Bool {
+  crew.name == entry.name
+    and crew.weekdays == entry.weekdays
+    and crew.max_idle_days == entry.max_idle_days
+    and crew.days_off.size == entry.days_off.size
+    and every at, off in entry.days_off {
+      crew.days_off[at].first == off.first_day.day_number()
+        and crew.days_off[at].last == off.last_day.day_number()
+    }
+}
+
+fn calendar_of(entry: CalendarEntry) -> Frozen<Calendar> {
+  claim is_same_calendar(result, entry)
+
+  days_off =
+    entry.days_off.map(off => DaysOff { first: day_of(off.first_day), last: day_of(off.last_day) })
+  Frozen.of(Calendar(entry.name, entry.weekdays, days_off, entry.max_idle_days))
+}
+
+spec fn are_same_requests(
+  requests: [Request],
+  entries: [RequestEntry],
+  town: Town,
+  calendars: [CalendarEntry],
+) -> Bool {
   requests.size == entries.size and every at, entry in entries {
     requests[at].id == entry.id
       and town.streets.get(requests[at].street)?.name == entry.street
       and requests[at].days == entry.days
       and requests[at].earliest == entry.earliest.day_number()
       and requests[at].latest == entry.latest.day_number()
+      and requests[at].calendar?.name == entry.calendar
+      and if requests[at].calendar is some(crew) {
+        any listed in calendars { is_same_calendar(crew, listed) }
+      }
   }
 }
 
@@ -140,7 +193,7 @@ pub fn read_docket(source: [u8]) -> Docket {
     any json.decode_strict<Document>(_, _, _) returned document {
       result.weekly_detour_limit == document.weekly_detour_limit
         and are_same_permits(result.issued, document.issued, result.town)
-        and are_same_requests(result.requests, document.requests, result.town)
+        and are_same_requests(result.requests, document.requests, result.town, document.calendars)
         and any junctions: Names { is_same_town(result.town, document, junctions) }
     }
   }
@@ -149,6 +202,8 @@ pub fn read_docket(source: [u8]) -> Docket {
   streets = distinct_names("street", document.streets.map(entry => entry.name))
   ids = document.issued.map(entry => entry.id) + document.requests.map(entry => entry.id)
   _ = distinct_names("permit or request", ids)
+  calendar_names = distinct_names("calendar", document.calendars.map(entry => entry.name))
+  calendars = document.calendars.map(entry => calendar_of(entry))
 
   town = town_of(document)
   prove every name, position in streets.positions { town.streets.get(position)?.name == name }
@@ -162,7 +217,7 @@ pub fn read_docket(source: [u8]) -> Docket {
   }
 
   for at, entry in document.requests {
-    invariant are_same_requests(requests, document.requests[..at], town)
+    invariant are_same_requests(requests, document.requests[..at], town, document.calendars)
 
     requests.push(Request {
       id: entry.id,
@@ -170,6 +225,11 @@ pub fn read_docket(source: [u8]) -> Docket {
       days: entry.days,
       earliest: day_of(entry.earliest),
       latest: day_of(entry.latest),
+      calendar: if entry.calendar is some(name) {
+        calendars[calendar_names.find(name)]
+      } else {
+        none
+      },
     })
   }
 

@@ -109,8 +109,80 @@ test "every field is required" {
 }
 
 test "damaged input is read or refused, and never panics" (position: u16, new_byte: u8?) {
-  var source = copy sample.bytes
+  var source = each(copy sample, sample_with_calendars()).into_bytes()
   index = Int(position) % source.size
   if new_byte is some(byte) { source[index] = byte } else { source.truncate(index) }
   _ = read_docket(source) catch e { expect not e.message.is_empty() }
+}
+
+const calendars = `
+  "calendars": [
+    {"name": "unused", "weekdays": ["Sun"], "days_off": [], "max_idle_days": 6},
+    {"name": "crew", "weekdays": ["Fri", "Mon"], "max_idle_days": 0, "days_off": [
+      {"first_day": "1970-02-03", "last_day": "1970-02-04"},
+      {"first_day": "1970-02-01", "last_day": "1970-02-03"}
+    ]}
+  ],
+  `
+
+fn sample_with_calendars() -> Text {
+  sample
+    .replace(`"issued"`, calendars + `"issued"`)
+    .replace(`"days": 2`, `"days": 2, "calendar": "crew"`)
+}
+
+test "a request gets the calendar that it names" {
+  var docket = read_docket(sample)
+  expect read_docket(sample.replace(`"issued"`, calendars + `"issued"`)) == docket
+
+  days_off = [DaysOff { first: 33, last: 34 }, DaysOff { first: 31, last: 33 }]
+  docket.requests[0].calendar = Frozen.of(Calendar("crew", [:fri, :mon], days_off, 0))
+  expect read_docket(sample_with_calendars()) == docket
+}
+
+fn calendar_complaint(part: Str, replacement: Str) -> Text {
+  _ = read_docket(sample_with_calendars().replace(part, replacement)) catch e { return e.message }
+  "nothing"
+}
+
+test "a calendar's name follows the usual rules" {
+  expect complaint(`"days": 2`, `"days": 2, "calendar": "crew"`) == `no calendar is named "crew"`
+  expect calendar_complaint(`"name": "crew"`, `"name": "Crew"`) == `no calendar is named "crew"`
+  expect calendar_complaint("unused", "crew") == `more than one calendar is named "crew"`
+  expect calendar_complaint("unused", "") == `"calendars[0].name": can't be blank`
+  expect calendar_complaint(`"calendar": "crew"`, `"calendar": "crew "`)
+    == `"requests[0].calendar": can't begin or end with white space`
+}
+
+test "a bad calendar is refused where it's wrong, even if no request names it" {
+  expect calendar_complaint(`["Sun"]`, "[]") == `"calendars[0].weekdays": can't be empty`
+  expect calendar_complaint(`"Sun"`, `"Sun", "Mon", "Sun"`)
+    == `"calendars[0].weekdays": can't repeat a day`
+  expect calendar_complaint(`"Sun"`, each(`"sun"`, `"Sunday"`, "7", "null", `{"Sun": []}`))
+    .starts_with(`"calendars[0].weekdays[0]`)
+  expect calendar_complaint(": 6", each(": -1", ": 1.5", `: "6"`))
+    .starts_with(`"calendars[0].max_idle_days"`)
+  expect calendar_complaint("02-04", "02-02")
+    == `"calendars[1].days_off[0]": last_day is before first_day`
+  expect calendar_complaint("1970-02-01", each("0000-02-01", "1970-02-30"))
+    .starts_with(`"calendars[1].days_off[1].first_day"`)
+}
+
+test "a calendar needs all four fields" {
+  (field, part) = each(
+    ("name", `"name": "unused", `),
+    ("weekdays", `"weekdays": ["Sun"], `),
+    ("days_off", `"days_off": [], `),
+    ("max_idle_days", `, "max_idle_days": 6`),
+  )
+
+  message = calendar_complaint(part, "")
+  expect message.contains("calendars[0]") and message.contains(field)
+}
+
+test "a null doesn't stand for no calendar, or for no days off" {
+  expect calendar_complaint(`"calendar": "crew"`, `"calendar": null`)
+    .contains("requests[0].calendar")
+  expect calendar_complaint(`"days_off": []`, `"days_off": null`).contains("calendars[0].days_off")
+  expect complaint(`"issued"`, `"calendars": null, "issued"`).contains("calendars")
 }

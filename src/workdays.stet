@@ -1,8 +1,11 @@
 // A crew's calendar. Its working days are numbered in order, so a job or a shutdown that lasts for
 // centuries costs no more than one that lasts a day.
+import json { Json }
 import ./calendar { Day, is_monday }
 
 pub type Weekday = mon | tue | wed | thu | fri | sat | sun
+
+pub Weekday is Json { casing = :pascal }
 
 // This includes both ends.
 pub data DaysOff { first: Day, last: Day } where first <= last
