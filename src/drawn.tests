@@ -85,6 +85,17 @@ pub fn with_calendars(edit rng: Rng, take docket: Docket, start: Int, span: Int)
   docket
 }
 
+// Some windows are longer than `draw_docket` made them, to leave room for idle days.
+pub fn draw_docket_with_calendars(edit rng: Rng) -> Docket {
+  var docket = draw_docket(edit rng)
+  for edit request in docket.requests {
+    request.latest = min(request.latest + rng.below(12), last_day)
+  }
+
+  start = docket.requests.map(request => request.earliest).min() else return docket
+  with_calendars(edit rng, docket, start, min(28, last_day - start + 1))
+}
+
 // Permits that nearly always cut off a neighborhood, since they all begin within two days. There's
 // often more than one set of streets to blame.
 pub fn draw_blocked_docket(edit rng: Rng) -> Docket {
@@ -119,6 +130,21 @@ fn json_list(items: [Text]) -> Text { "[{items.join(", ")}]" }
 fn json_junction(junction: Size) -> Text { json.quote("J{junction}") }
 fn json_date(day: Int) -> Text { json.quote(iso_date(day)) }
 
+fn json_calendar(crew: Calendar) -> Text {
+  names = ["Mon", "Tue", "Wed", "Thu", "Fri", "Sat", "Sun"]
+  days_off = crew.days_off.map(off => json_object([
+    ("first_day", json_date(off.first)),
+    ("last_day", json_date(off.last)),
+  ]))
+
+  json_object([
+    ("name", json.quote(crew.name)),
+    ("weekdays", json_list(crew.weekdays.map(weekday => json.quote(names[Int(weekday)])))),
+    ("days_off", json_list(days_off)),
+    ("max_idle_days", "{crew.max_idle_days}"),
+  ])
+}
+
 // The input file for a docket, written as README.md describes it.
 pub fn docket_json(docket: Docket) -> Text {
   town = docket.town
@@ -141,20 +167,33 @@ pub fn docket_json(docket: Docket) -> Text {
     ("last_day", json_date(permit.closure.last)),
   ]))
 
-  requests = docket.requests.map(request => json_object([
-    ("id", json.quote(request.id)),
-    ("street", json.quote(town.streets[request.street].name)),
-    ("days", "{request.days}"),
-    ("earliest", json_date(request.earliest)),
-    ("latest", json_date(request.latest)),
-  ]))
+  var requests = List<Text>(), calendars = List<Text>()
+  for request in docket.requests {
+    var fields: List<(Str, Text)> = [
+      ("id", json.quote(request.id)),
+      ("street", json.quote(town.streets[request.street].name)),
+      ("days", "{request.days}"),
+      ("earliest", json_date(request.earliest)),
+      ("latest", json_date(request.latest)),
+    ]
 
-  json_object([
+    if request.calendar is some(crew) {
+      fields.push(("calendar", json.quote(crew.name)))
+      _ = calendars.push_unique(json_calendar(crew))
+    }
+
+    requests.push(json_object(fields))
+  }
+
+  var fields: List<(Str, Text)> = [
     ("hospital", json_junction(town.hospital)),
     ("weekly_detour_limit", "{docket.weekly_detour_limit}"),
     ("streets", json_list(streets)),
     ("neighborhoods", json_list(neighborhoods)),
     ("issued", json_list(issued)),
     ("requests", json_list(requests)),
-  ])
+  ]
+
+  if not calendars.is_empty() { fields.push(("calendars", json_list(calendars))) }
+  json_object(fields)
 }

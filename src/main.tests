@@ -3,6 +3,7 @@ import random
 import sim
 import server/scenarios { CommandResult, run_command }
 import ./drawn { docket_json, draw_blocked_docket, draw_docket, draw_docket_with_history }
+import ./drawn { draw_docket_with_calendars }
 import ./model
 import ./model_report { expect_fair_blame, expected_cut_off, expected_report, expected_warning }
 import ./model_report { printed_dates }
@@ -186,6 +187,32 @@ test "all that's printed is the model's, on dockets that reach each part of it" 
     "(over)",
     "  no route",
     "longer than its window",
+    "this street alone",
+    "along with other closures",
+    "exceed the weekly limit",
+    "0001-01-01",
+    "9999-12-27",
+  ] {
+    expect outputs.count(output => output.contains(part)) >= 5
+  }
+}
+
+test "all that's printed is the model's, on dockets with calendars" with scenarios {
+  set_time_limit(120s)
+  var rng = random.new(4), outputs = List<Text>()
+  with_tool(
+    () => for _ in 0..400 {
+      outputs.push(judged_output(draw_docket_with_calendars(edit rng), rounds: rng.below(5)))
+    }
+  )
+
+  for part in [
+    "Idle days",
+    "Too few working days in the old version:\n",
+    "Too few working days in the old version: none",
+    "longer than its window",
+    "has too few working days",
+    "idle too long",
     "this street alone",
     "along with other closures",
     "exceed the weekly limit",

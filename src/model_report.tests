@@ -100,6 +100,14 @@ pub fn expected_warning(docket: Docket) -> Text {
 // Why a job that's left out can't go beside the closures that stand.
 fn reason(docket: Docket, closures: [Closure], request: Request) -> Text {
   if request.latest - request.earliest + 1 < request.days { return "it's longer than its window" }
+  if model.working_days(request.calendar, request.earliest, request.latest) < request.days {
+    return "its window has too few working days"
+  }
+
+  if days_of(request.window()).all(first => model.dates_from(request, first) is none) {
+    return "any dates leave the street idle too long"
+  }
+
   if not detour(docket.town, [request.street]).1.is_empty() {
     return "closing this street alone cuts off a neighborhood"
   }
@@ -174,10 +182,29 @@ fn sharers(docket: Docket, dates: Dates, id: Str, closure: Closure) -> Text {
     .join(", ")
 }
 
+fn short_jobs_table(docket: Docket, old_dates: Dates) -> Table {
+  var lines: List<Text> = ["Job|Street|First day|Last day|Working days"]
+  for job, request in docket.requests {
+    closure = old_dates[job] else continue
+    worked = model.working_days(request.calendar, closure.first, closure.last)
+    if worked < request.days {
+      lines.push("{cells(docket, request.id, closure)}|{worked} of {request.days}")
+    }
+  }
+
+  Table { title: "Too few working days in the old version", lines }
+}
+
 // The whole report, given the dates that the search chose.
 pub fn expected_report(docket: Docket, dates: Dates) -> Text {
   columns = "Street|First day|Last day"
   var proposed = Table { title: "Proposed dates", lines: ["Job|{columns}|Shares with"] }
+  has_calendars = docket.requests.any(request => request.calendar is not none)
+  if has_calendars {
+    proposed.lines = ["Job|{columns}|Idle days|Shares with"]
+    proposed.right_aligned = [4]
+  }
+
   var issued = Table { title: "Issued permits, unchanged", lines: ["Permit|{columns}"] }
   var only_new = Table { title: "Placed only by the new version", lines: ["Job|{columns}"] }
   var only_old = Table {
@@ -192,7 +219,9 @@ pub fn expected_report(docket: Docket, dates: Dates) -> Text {
   for job, request in docket.requests {
     if dates[job] is some(closure) {
       line = cells(docket, request.id, closure)
-      proposed.lines.push("{line}|{sharers(docket, dates, request.id, closure)}")
+      idle_days = days_of(closure).count(day => not model.works_on(request.calendar, day))
+      idle_cell = if has_calendars { "|{idle_days}" } else { "" }
+      proposed.lines.push("{line}{idle_cell}|{sharers(docket, dates, request.id, closure)}")
       if old_dates[job] is none { only_new.lines.push(line) }
       continue
     }
@@ -206,5 +235,7 @@ pub fn expected_report(docket: Docket, dates: Dates) -> Text {
   }
 
   weekly = weekly_table(docket, dates, old_dates)
-  [proposed, issued, weekly, only_new, only_old, neither].map(each => each.text()).join("\n")
+  var tables: List<Table> = [proposed, issued, weekly, only_new, only_old, neither]
+  if has_calendars { tables.push(short_jobs_table(docket, old_dates)) }
+  tables.map(each => each.text()).join("\n")
 }

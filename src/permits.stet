@@ -56,6 +56,12 @@ pub fn Docket.history_end(self) -> Day {
   @requests.map(request => monday_of(request.earliest)).min() else calendar.first_day
 }
 
+pub fn Docket.names_a_calendar(self) -> Bool {
+  claim result == any request in @requests { request.calendar is not none }
+
+  @requests.any(request => request.calendar is not none)
+}
+
 // Each request's closure, in application order, or none for a request that has no dates.
 pub type Dates = List<Closure?>
 

@@ -31,8 +31,19 @@ pub fn report(schedule: Schedule, old_dates: Dates) -> Text {
       }
   }
 
+  // There's a seventh exactly when a request names a calendar.
+  claim if succeeds {
+    (too_few_working_days called) == schedule.docket.names_a_calendar()
+  }
+
+  claim if succeeds and schedule.docket.names_a_calendar() {
+    any too_few_working_days(shown, compared) returned table {
+      shown == schedule.docket and compared == old_dates and result.ends_with(table)
+    }
+  }
+
   var meter = Meter(schedule.docket.town)
-  [
+  six_tables = [
     proposed_dates(schedule),
     issued_permits(schedule.docket),
     weekly_detours(schedule, old_dates, edit meter),
@@ -40,6 +51,9 @@ pub fn report(schedule: Schedule, old_dates: Dates) -> Text {
     placed_only_by_old(schedule, old_dates, edit meter),
     placed_by_neither(schedule, old_dates, edit meter),
   ].join("\n")
+
+  if not schedule.docket.names_a_calendar() { return six_tables }
+  six_tables + "\n" + too_few_working_days(schedule.docket, old_dates)
 }
 
 fn section(title: Str, headings: Row, rows: List<Row>, alignments: [unicode.Align] = []) -> Text {
@@ -87,6 +101,15 @@ spec fn in_neither(dates: [Closure?], others: [Closure?], count: Int) -> [Int] {
   range_list(0, count).filter(job => not has_dates(dates, job) and not has_dates(others, job))
 }
 
+// Of the first `count` jobs, those whose dates hold fewer working days than they asked for.
+spec fn cut_short_in(docket: Docket, dates: [Closure?], count: Int) -> [Int] {
+  range_list(0, count).filter(
+    job => docket.requests.get(job) is some(request)
+      and dates.get(job) is some(some(closure))
+      and request.working_days(closure.first, closure.last) < request.days
+  )
+}
+
 fn closure_row(docket: Docket, id: Str, closure: Closure) -> Row {
   [id, docket.town.streets[closure.street].name, date_text(closure.first), date_text(closure.last)]
 }
@@ -115,17 +138,27 @@ fn proposed_dates(schedule: Schedule) -> Text {
       )
   }
 
+  shows_idle_days = schedule.docket.names_a_calendar()
   var rows = List<Row>()
   for job, request in schedule.docket.requests {
     invariant lists(rows, schedule.docket, placed_in(schedule.dates, job), schedule.dates)
 
     closure = schedule.dates[job] else continue
     var row = closure_row(schedule.docket, request.id, closure)
+    if shows_idle_days { row.push("{closure.days() - request.days}") }
     row.push(sharers(schedule, job, closure).join(", "))
     rows.push(row)
   }
 
-  section("Proposed dates", ["Job", "Street", "First day", "Last day", "Shares with"], rows)
+  var headings: Row = ["Job", "Street", "First day", "Last day"]
+  var alignments = List.filled(headings.size, unicode.Align.left)
+  if shows_idle_days {
+    headings.push("Idle days")
+    alignments.push(:right)
+  }
+
+  headings.push("Shares with")
+  section("Proposed dates", headings, rows, alignments)
 }
 
 fn issued_permits(docket: Docket) -> Text {
@@ -307,4 +340,27 @@ fn placed_by_neither(schedule: Schedule, old_dates: Dates, edit meter: Meter) ->
   }
 
   section("Placed by neither", ["Job", "Street", "Why not"], rows)
+}
+
+fn too_few_working_days(docket: Docket, old_dates: Dates) -> Text {
+  claim any section(_, _, rows, _) returned text {
+    jobs = cut_short_in(docket, old_dates, docket.requests.size)
+    text == result and lists(rows, docket, jobs, old_dates)
+  }
+
+  var rows = List<Row>()
+  for job, request in docket.requests {
+    invariant lists(rows, docket, cut_short_in(docket, old_dates, job), old_dates)
+
+    closure = old_dates[job] else continue
+    worked = request.working_days(closure.first, closure.last)
+    if worked < request.days {
+      var row = closure_row(docket, request.id, closure)
+      row.push("{worked} of {request.days}")
+      rows.push(row)
+    }
+  }
+
+  headings: Row = ["Job", "Street", "First day", "Last day", "Working days"]
+  section("Too few working days in the old version", headings, rows)
 }
