@@ -3,7 +3,7 @@ import random { Rng }
 import ./calendar { monday_of }
 import ./detours { Meter }
 import ./permits { Closure, Request }
-import ./shifts { Mover }
+import ./shifts { Mover, Shapes }
 import ./timeline { Timeline }
 
 // A job starts at most this many days after the first date on which it fits.
@@ -19,22 +19,37 @@ pub type Openings {
   with_job: Timeline,
 }
 
-pub fn Openings.new(request: Request, others: [Closure], weekly_limit: i128) -> Openings {
+// This takes a while for a long calendar, but doesn't depend on what else is closed.
+//
+// A job of many years could have thousands of lengths, so closures of over a year count as alike.
+// Each holds whole weeks, so its length doesn't decide whether it fits. That only hides a start
+// with fewer days off, and `limit_wait` tries every start that the job may end up with.
+pub fn shapes_of(request: Request) -> Shapes {
+  start = request.earliest
+  Shapes([Mover { request, start }], 0, request.latest - start, longest: 366)
+}
+
+pub fn Openings.new(
+  request: Request,
+  shapes: Shapes,
+  others: [Closure],
+  weekly_limit: i128,
+) -> Openings {
   window = request.window()
   nearby = others.filter(other => other.shares_a_week_with(window))
   Openings {
     request,
     weekly_limit,
-    choices: dates_worth_trying(request, nearby),
+    choices: dates_worth_trying(request, shapes, nearby),
     without_job: Timeline(nearby),
     with_job: Timeline(nearby + [window]),
   }
 }
 
-fn dates_worth_trying(request: Request, others: [Closure]) -> List<Closure> {
+fn dates_worth_trying(request: Request, shapes: Shapes, others: [Closure]) -> List<Closure> {
   last_start = request.last_start() else return []
   start = request.earliest
-  shifts.worth_trying([Mover { request, start }], others, 0, last_start - start)
+  shifts.worth_trying([Mover { request, start }], shapes, others, 0, last_start - start)
     .filter_map(shift => request.closure_from(start + shift))
 }
 
@@ -123,7 +138,7 @@ fn added_by(
   for closure in closures {
     Closure { street, first, last } = closure
     request = Request { id: "", street, days: closure.days(), earliest: first, latest: last }
-    openings = Openings(request, standing, weekly_limit)
+    openings = Openings(request, shapes_of(request), standing, weekly_limit)
     meters += try openings.added_meters(edit meter, closure)
     days += openings.unshared_days(closure)
     standing.push(closure)
@@ -135,6 +150,7 @@ fn added_by(
 // The group's earliest dates, up to `most_days` sooner, on which it fits and adds no more than now.
 pub fn earliest_dates(
   group: [Mover],
+  shapes: Shapes,
   most_days: Int,
   others: [Closure],
   weekly_limit: i128,
@@ -146,7 +162,7 @@ pub fn earliest_dates(
 
   // It fits where it is, unless Python finds that reopening a street can lengthen a detour.
   now = added_by(current, nearby, weekly_limit, edit meter) else return current
-  for shift in shifts.worth_trying(group, nearby, -most_days, -1) {
+  for shift in shifts.worth_trying(group, shapes, nearby, -most_days, -1) {
     sooner = shifts.shifted(group, shift) else continue
     added = added_by(sooner, nearby, weekly_limit, edit meter) else continue
     if added <= now { return sooner }

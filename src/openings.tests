@@ -3,12 +3,13 @@ import ./drawn { draw_calendar }
 import ./model
 import ./samples { SmallDocket, closed_in_march, march, millbrook }
 import ./samples { hill_road, mill_bridge, north_bridge, orchard_close }
+import ./samples { off_in_march, weekday_crew }
 
 // A day with Mill Bridge closed costs 800 meters, and one with Hill Road closed costs 500.
 fn in_millbrook(street: Size, days: Int, others: [Closure], limit: Int = 99_999) -> Closure? {
   var meter = Meter(millbrook().town)
   request = Request { id: "R", street, days, earliest: march(1), latest: march(28) }
-  Openings(request, others, limit).cheapest(edit meter)
+  Openings(request, shapes_of(request), others, limit).cheapest(edit meter)
 }
 
 test "a job takes the earliest dates that keep a route open" {
@@ -45,14 +46,15 @@ test "a window may cover the whole calendar" {
   var meter = Meter(millbrook().town)
   request = Request { id: "R", street: mill_bridge, days: 2, earliest: -719_162, latest: 2_932_896 }
   last_days = Closure { street: mill_bridge, first: 2_932_895, last: 2_932_896 }
-  expect Openings(request, [last_days], 9999).cheapest(edit meter) == last_days
+  expect Openings(request, shapes_of(request), [last_days], 9999).cheapest(edit meter) == last_days
 }
 
 test "the cheapest dates are the model's" (small: SmallDocket) {
   docket = small.docket()
   var meter = Meter(docket.town), others = docket.closures_with([])
   for request in docket.requests {
-    found = Openings(request, others, docket.weekly_detour_limit).cheapest(edit meter)
+    found =
+      Openings(request, shapes_of(request), others, docket.weekly_detour_limit).cheapest(edit meter)
     expect found == model.cheapest(docket.town, Int(docket.weekly_detour_limit), others, request)
     if found is some(closure) { others.push(closure) }
   }
@@ -70,7 +72,7 @@ test "the starts that are skipped in a long window are never the best" {
     days = rng.between(1, if rng.chance(0.5) { 12 } else { 60 })
     request = Request { id: "R", street: rng.below(8), days, earliest: rng.below(7), latest: 220 }
     limit = rng.below(12_000)
-    var openings = Openings(request, others, limit)
+    var openings = Openings(request, shapes_of(request), others, limit)
     expect openings.cheapest(edit meter) == model.cheapest(town, limit, others, request)
     if openings.choices.size <= request.latest - days + 1 - request.earliest { with_gaps += 1 }
 
@@ -101,7 +103,7 @@ test "with a calendar too, the starts that are skipped are never the best" {
     }
 
     limit = rng.below(12_000)
-    var openings = Openings(request, others, limit)
+    var openings = Openings(request, shapes_of(request), others, limit)
     expect openings.cheapest(edit meter) == model.cheapest(town, limit, others, request)
     if openings.has_any(edit meter) { placed += 1 }
 
@@ -110,4 +112,98 @@ test "with a calendar too, the starts that are skipped are never the best" {
   }
 
   expect placed > 60
+}
+
+test "the one week in centuries that has no day off is found, among a few dozen starts" {
+  // All Wednesdays but one are off, and the job can't span a weekend.
+  wednesdays = List.filled_by(10_000, week => off_in_march(3 + 7 * week, 3 + 7 * week))
+  crew = weekday_crew(wednesdays.filter(off => off.first != march(42_003)), max_idle_days: 1)
+  request = Request {
+    id: "R",
+    street: mill_bridge,
+    days: each(3, 5),
+    earliest: march(1),
+    latest: march(70_000),
+    calendar: crew,
+  }
+
+  var meter = Meter(millbrook().town)
+  openings = Openings(request, shapes_of(request), [], 9999)
+  expect openings.cheapest(edit meter)
+    == closed_in_march(mill_bridge, 42_001, 42_000 + request.days)
+  expect openings.choices.size < 60
+}
+
+test "the first dates that fit are found for a job of years, between long shutdowns" {
+  town = millbrook().town
+  var meter = Meter(town), rng = random.new(3), placed = 0
+  for _ in 0..100 {
+    days_off = List.filled_by(12, _ => {
+      first = rng.below(4000)
+      off_in_march(first, first + rng.below(if rng.chance(0.3) { 90 } else { 3 }))
+    })
+
+    request = Request {
+      id: "R",
+      street: mill_bridge,
+      days: rng.between(200, 600),
+      earliest: march(1),
+      latest: march(4000),
+      calendar: weekday_crew(days_off, max_idle_days: 10),
+    }
+
+    others = List.filled_by(2, _ => {
+      first = rng.below(3000)
+      closed_in_march([north_bridge, hill_road][rng.below(2)], first, first + rng.below(400))
+    })
+
+    var openings = Openings(request, shapes_of(request), others, 6000)
+    found = openings.first_fit(edit meter)
+    openings.choices = model.days_of(request.window()).filter_map(day => request.closure_from(day))
+    expect found == openings.first_fit(edit meter)
+    if found is not none { placed += 1 }
+  }
+
+  expect placed > 40
+}
+
+test "a group is brought forward if any shift at all would do" {
+  set_time_limit(120s)
+  var meter = Meter(millbrook().town), rng = random.new(4), moved = 0, stayed = 0
+  for _ in 0..1500 {
+    // There are so many days off before the group that few shifts are as cheap, if any.
+    requests = List.filled_by(2, _ => {
+      days = List.filled_by(rng.between(30, 150), _ => rng.between(1, 300))
+      crew = weekday_crew(days.map(day => off_in_march(day, day)), rng.between(2, 4))
+      street = [mill_bridge, hill_road][rng.below(2)]
+      days_needed = rng.between(3, 12)
+      Request {
+        id: "R",
+        street,
+        days: days_needed,
+        earliest: march(1),
+        latest: march(400),
+        calendar: crew,
+      }
+    })
+
+    group = requests.map(request => Mover { request, start: march(302 + rng.below(5)) })
+    first = rng.between(1, 100)
+    others = [closed_in_march(rng.below(8), first, first + rng.below(250))]
+    current = shifts.shifted(group, 0) else continue
+    now = added_by(current, others, 7000, edit meter) else continue
+    var can_move = false
+    for shift in -300..0 {
+      sooner = shifts.shifted(group, shift) else continue
+      if added_by(sooner, others, 7000, edit meter) is some(added) and added <= now {
+        can_move = true
+      }
+    }
+
+    found = earliest_dates(group, Shapes(group, -300, -1), 300, others, 7000, edit meter)
+    expect (found != current) == can_move
+    if can_move { moved += 1 } else { stayed += 1 }
+  }
+
+  expect moved > 20 and stayed > 20
 }

@@ -5,6 +5,8 @@ import ./office { StreetMap, old_dates }
 import ./permits { Permit, Request }
 import ./samples { SmallDocket, closed_in_march, march, millbrook }
 import ./samples { hill_road, mill_bridge, north_bridge, quarry_lane }
+import ./samples { weekday_crew }
+import ./workdays { DaysOff }
 
 fn planned(docket: Docket) -> Dates { plan(docket, old_dates(docket)).dates }
 
@@ -46,6 +48,22 @@ test "jobs, windows and permits of any length are planned within the step limit"
     issued: List<Permit> = [Permit { id: "P", closure }]
     limit = u64(rng.between(3000, 20_000))
     expect planned(Docket { ..millbrook(), weekly_detour_limit: limit, issued, requests }) succeeds
+  }
+}
+
+test "centuries of days off, in one range or in one for each year, are planned for in time" {
+  var rng = random.new(2)
+  for _ in 0..12 {
+    first = draw_span(edit rng)
+    winters = List.filled_by(500, year => DaysOff { first: 365 * year, last: 365 * year + 60 })
+    days_off = winters + [DaysOff { first, last: first + draw_span(edit rng) }]
+    calendar = weekday_crew(days_off, max_idle_days: [2, 70, Int.max_value()][rng.below(3)])
+    requests = List.filled_by(rng.between(1, 5), _ => {
+      (earliest, days) = (draw_span(edit rng), draw_span(edit rng))
+      Request { id: "R", street: rng.below(8), days, earliest, latest: last_day, calendar }
+    })
+
+    expect planned(Docket { ..millbrook(), weekly_detour_limit: 20_000, requests }) succeeds
   }
 }
 

@@ -1,6 +1,6 @@
 // Why a job has no dates, so that the office can tell the applicant what to change.
 import ./detours { Meter }
-import ./openings { Openings }
+import ./openings { Openings, shapes_of }
 import ./schedule { Schedule }
 
 pub table Refusal   | text: Str {
@@ -19,7 +19,8 @@ pub fn refusal(schedule: Schedule, job: Size, edit meter: Meter) -> Refusal {
   if request.days > request.window().days() { return :too_long }
   if request.days > request.working_days(request.earliest, request.latest) { return :too_few_days }
 
-  unlimited = Openings(request, schedule.docket.closures_with(schedule.dates), i128.max_value())
+  others = schedule.docket.closures_with(schedule.dates)
+  unlimited = Openings(request, shapes_of(request), others, i128.max_value())
   if not unlimited.can_keep_calendar() { return :idle_too_long }
   if not meter.daily([request.street]).cut_off.is_empty() { return :only_route }
   if unlimited.has_any(edit meter) { :over_limit } else { :cuts_off_together }

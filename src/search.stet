@@ -3,9 +3,9 @@
 import random
 import ./calendar
 import ./detours { Meter }
-import ./openings { Openings, earliest_dates }
+import ./openings { Openings, earliest_dates, shapes_of }
 import ./permits { Closure, Dates, Docket }
-import ./shifts { Mover }
+import ./shifts { Mover, Shapes }
 import ./timeline { Timeline }
 
 // Lower is better, and each field only settles the ties of those above it.
@@ -27,6 +27,7 @@ type Reach =
 
 type Search {
   docket: read Docket,
+  shapes: List<Shapes>,  // There's one for each request.
   meter: Meter,
   dates: Dates,
   reach: Reach = :whole_window,
@@ -58,12 +59,14 @@ fn Search.score(edit self) -> Score {
 fn Search.openings(self, job: Size) -> Openings {
   require @dates[job] is none
 
-  Openings(@docket.requests[job], @docket.closures_with(@dates), @docket.weekly_detour_limit)
+  others = @docket.closures_with(@dates)
+  Openings(@docket.requests[job], @shapes[job], others, @docket.weekly_detour_limit)
 }
 
 // Where the job could go if it were the only request.
 fn Search.openings_alone(self, job: Size) -> Openings {
-  Openings(@docket.requests[job], @docket.closures_with([]), @docket.weekly_detour_limit)
+  issued = @docket.closures_with([])
+  Openings(@docket.requests[job], @shapes[job], issued, @docket.weekly_detour_limit)
 }
 
 // Gives a job that has no dates these ones, if they fit.
@@ -76,7 +79,8 @@ fn Search.move_to_cheapest(edit self, job: Size) {
   if @reach == :no_later and @dates[job] is some(closure) { request.latest = closure.last }
 
   @dates[job] = none
-  var openings = Openings(request, @docket.closures_with(@dates), @docket.weekly_detour_limit)
+  others = @docket.closures_with(@dates)
+  var openings = Openings(request, @shapes[job], others, @docket.weekly_detour_limit)
   if @reach != :whole_window { openings.limit_wait(edit @meter) }
   @dates[job] = openings.cheapest(edit @meter)
 }
@@ -96,7 +100,12 @@ fn Search.bring_forward(edit self, group: [Size]) {
 
   for job in group { @dates[job] = none }
   others = @docket.closures_with(@dates)
-  closures = earliest_dates(movers, least_wait, others, @docket.weekly_detour_limit, edit @meter)
+
+  // Until the waits are limited, a group may lie beyond centuries of days off, and the shifts near
+  // those aren't worth their time.
+  shapes = if @reach == :whole_window { Shapes {} } else { Shapes(movers, -least_wait, -1) }
+  closures =
+    earliest_dates(movers, shapes, least_wait, others, @docket.weekly_detour_limit, edit @meter)
   for at, job in group { @dates[job] = closures[at] }
 }
 
@@ -205,6 +214,7 @@ fn Search.limit_waits(edit self, rounds: Size) {
 pub fn find_dates(docket: Docket, old_dates: Dates, rounds: Size) -> Dates {
   var search = Search {
     docket,
+    shapes: docket.requests.map(request => shapes_of(request)),
     meter: Meter(docket.town),
     dates: List.filled(docket.requests.size, none),
   }
