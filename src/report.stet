@@ -43,17 +43,36 @@ pub fn report(schedule: Schedule, old_dates: Dates) -> Text {
   }
 
   var meter = Meter(schedule.docket.town)
-  six_tables = [
+  var tables: List<Text> = [
     proposed_dates(schedule),
     issued_permits(schedule.docket),
     weekly_detours(schedule, old_dates, edit meter),
     placed_only_by_new(schedule, old_dates),
     placed_only_by_old(schedule, old_dates, edit meter),
     placed_by_neither(schedule, old_dates, edit meter),
-  ].join("\n")
+  ]
 
-  if not schedule.docket.names_a_calendar() { return six_tables }
-  six_tables + "\n" + too_few_working_days(schedule.docket, old_dates)
+  if schedule.docket.names_a_calendar() {
+    tables.push(too_few_working_days(schedule.docket, old_dates))
+  }
+
+  one_after_another(tables)
+}
+
+fn one_after_another(tables: [Text]) -> Text {
+  require not tables.is_empty()
+  claim result.starts_with(tables[0]) and result.ends_with(tables[tables.size - 1])
+  claim every table in tables { result.contains(table) }
+
+  proof first_stays_first(tables)
+  tables.join("\n")
+}
+
+proof fn first_stays_first(tables: [Text]) {
+  require tables.size > 0
+  claim tables.join("\n").starts_with(tables[0])
+
+  if tables.size > 1 { first_stays_first(tables[..tables.size - 1]) }
 }
 
 fn section(title: Str, headings: Row, rows: List<Row>, alignments: [unicode.Align] = []) -> Text {
