@@ -318,3 +318,24 @@ test "crowded dockets get the best dates that any combination gives" {
       == model.optimum(town, limit, [], requests)
   }
 }
+
+test "crowded dockets with calendars get the best dates that any combination gives" {
+  set_time_limit(120s)
+  town = millbrook().town
+  var rng = random.new(9)
+  for _ in 0..100 {
+    requests = List.filled_by(4, _ => {
+      (days, earliest) = (rng.between(1, 5), rng.between(1, 8))
+      in_march(rng.below(8), days, earliest, earliest + days + rng.below(8))
+    })
+
+    limit = rng.between(2000, 9000)
+    plain = Docket { town, weekly_detour_limit: u64(limit), issued: [], requests }
+    docket = with_calendars(edit rng, plain, march(1), 21)
+    dates = find_dates(docket, old_dates(docket), default_rounds)
+    closures = dates.filter_map(granted => granted)
+    meters = [1, 8, 15].sum(monday => model.week_meters(town, closures, march(monday)))
+    expect (dates.size - closures.size, dates.map(granted => granted is none), meters)
+      == model.optimum(town, limit, [], docket.requests)
+  }
+}
