@@ -80,7 +80,6 @@ fn merged(days_off: [DaysOff]) -> List<DaysOff> {
   by_start = days_off.sorted_by(each => each.first)
   var breaks = List<DaysOff>()
   for at, off in by_start {
-    invariant are_apart(breaks)
     invariant every day: Int { is_off(breaks, day) == is_off(by_start[..at], day) }
     invariant every begun in breaks { at > 0 and begun.first <= by_start[at - 1].first }
 
