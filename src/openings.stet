@@ -25,8 +25,9 @@ pub type Openings {
 // Each holds whole weeks, so its length doesn't decide whether it fits. That only hides a start
 // with fewer days off, and `limit_wait` tries every start that the job may end up with.
 pub fn shapes_of(request: Request) -> Shapes {
+  last_start = request.last_start() else return Shapes {}
   start = request.earliest
-  Shapes([Mover { request, start }], 0, request.latest - start, longest: 366)
+  Shapes([Mover { request, start }], 0, last_start - start, longest: 366)
 }
 
 pub fn Openings.new(

@@ -1,5 +1,5 @@
 import random
-import ./calendar { last_day }
+import ./calendar { first_day, last_day }
 import ./model
 import ./office { StreetMap, old_dates }
 import ./permits { Permit, Request }
@@ -65,6 +65,13 @@ test "centuries of days off, in one range or in one for each year, are planned f
 
     expect planned(Docket { ..millbrook(), weekly_detour_limit: 20_000, requests }) succeeds
   }
+}
+
+test "a job of the most days that can be asked for is turned down, whenever its days off are" {
+  first = each(first_day, 0, last_day)
+  crew = weekday_crew([DaysOff { first, last: first }])
+  request = Request { ..millbrook().requests[0], days: Int.max_value(), calendar: crew }
+  expect planned(Docket { ..millbrook(), requests: [request] }) == [none]
 }
 
 test "thousands of neighborhoods behind the bridges are planned for within the step limit" {
