@@ -1,7 +1,10 @@
 # Notes
 
 ## Open questions
-None.
+- Should an ordinary request be able to stop the whole run, urgent jobs included? Any request's window
+  sets where history ends. So an ordinary one that opens early can turn an old cut-off by the issued
+  permits from a warning into exit code 1, and then nothing gets dates. Rules 1 and 11 clash there,
+  and rule 1 is kept.
 
 ## Rules that must always hold
 1. Every listed neighborhood has an open route to the hospital on every day that isn't history, and
@@ -13,7 +16,8 @@ None.
 3. A permit that's already issued never moves.
 4. New jobs never take a week's detours over the limit, or add to a week that's already over it.
 5. A job isn't turned down if there are dates on which it fits beside the rest.
-6. If the old module's dates keep rules 1 to 4, at least as many jobs are placed as it placed.
+6. If the old module's dates keep rules 1 to 4, and it gave every urgent job the dates that the new
+   version gives it, at least as many jobs are placed as it placed.
 7. No job waits for nothing. If one job, or a whole group that overlap each other, started some days
    earlier, that would break one of rules 1 to 4, or add detour or days of closed streets. Every
    start moves by that many days, and each job's calendar gives its end.
@@ -21,6 +25,11 @@ None.
    keep rules 1 to 4. No job is turned down because of this.
 9. The streets of the permits that a message names are enough to cut off its neighborhoods, and with
    any one of them open they aren't.
+10. Urgent jobs get their dates first, in application order. Each starts on the first day that keeps
+    rules 1 to 4, beside the issued permits and the urgent jobs before it.
+11. No ordinary request ever delays an urgent job, or keeps it from getting dates, unless rule 1 stops
+    the whole run.
+12. If no request is urgent, urgency changes nothing in the dates or the report.
 
 ## Other rules
 - The old module's "free week" is one in which no other permit holds the same street. It also refuses
@@ -39,7 +48,8 @@ None.
   neighborhoods cut off. Every permit in force on the rest is named, in the order of `issued`.
 - Now and then, a job's cheapest dates would let another start more than 56 days sooner, and that
   one's move would undo the first. Such jobs only move earlier, so they may miss a saving.
-- The old module is asked for `days` calendar days, whatever the job's calendar.
+- The old module is asked for `days` calendar days, whatever the job's calendar. It's asked about every
+  request in application order, and isn't told which are urgent.
 - A job's idle days are its own, even if another job on its street is working then.
 - `calendars` and a request's `calendar` may be left out, but neither may be null.
 - Today's date plays no part. A window that has begun may get dates in the past, so whoever writes
@@ -50,6 +60,9 @@ None.
   longer than its window, the window has too few working days, any dates are idle too long, its
   street alone cuts off a neighborhood, any dates do so along with other closures, or they exceed the
   weekly limit. The last three are judged on the dates that keep its calendar.
+- An urgent job's reason is judged beside the issued permits and the urgent jobs before it, since
+  nothing else can be why it has no dates.
+- An urgent job doesn't make way for a later urgent one, even if both could then have dates.
 - Streets, neighborhoods and calendars each need their own names, and no two permits or requests may
   have the same id. A junction exists if a street ends there.
 - The white space that a name can't begin or end with is Unicode's, so it includes tabs, line breaks
