@@ -85,6 +85,12 @@ pub fn with_calendars(edit rng: Rng, take docket: Docket, start: Int, span: Int)
   docket
 }
 
+// Makes about two jobs in five urgent.
+pub fn with_urgent_jobs(edit rng: Rng, take docket: Docket) -> Docket {
+  for edit request in docket.requests { request.is_urgent = rng.chance(0.4) }
+  docket
+}
+
 // Some windows are longer than `draw_docket` made them, to leave room for idle days.
 pub fn draw_docket_with_calendars(edit rng: Rng) -> Docket {
   var docket = draw_docket(edit rng)

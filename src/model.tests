@@ -174,6 +174,24 @@ pub fn cheapest(
   dates_from(request, first)
 }
 
+// Each urgent job in turn takes the first start that fits. The ordinary requests get none.
+pub fn urgent_dates(docket: Docket) -> Dates {
+  var dates = List<Closure?>.filled(docket.requests.size, none)
+  for job, request in docket.requests {
+    if not request.is_urgent { continue }
+    others = standing(docket, dates)
+    for first in request.earliest..=request.latest {
+      closure = dates_from(request, first) else continue
+      if added_meters(docket.town, Int(docket.weekly_detour_limit), others, closure) is not none {
+        dates[job] = closure
+        break
+      }
+    }
+  }
+
+  dates
+}
+
 // Whether the dates keep the first four rules in NOTES.md.
 pub fn keeps_rules(docket: Docket, dates: Dates) -> Bool {
   issued = docket.issued.map(permit => permit.closure)
@@ -255,10 +273,18 @@ fn has_long_wait(docket: Docket, dates: Dates) -> Bool {
 // Fails the test if a job waits for too long, or for nothing.
 pub fn expect_fair_waits(docket: Docket, dates: Dates) {
   expect not has_long_wait(docket, dates)
+
+  // An urgent job can't go earlier, and that's no excuse for the ordinary ones that overlap it.
+  ordinary = List.filled_by(dates.size, job => if docket.requests[job].is_urgent {
+    none
+  } else {
+    dates[job]
+  })
+
   for job, granted in dates {
     if granted is some(closure) {
       expect_no_needless_wait(docket, dates, [(job, closure)])
-      expect_no_needless_wait(docket, dates, group_of(dates, job, closure))
+      expect_no_needless_wait(docket, dates, group_of(ordinary, job, closure))
     }
   }
 }
@@ -268,16 +294,25 @@ pub fn expect_every_rule(docket: Docket, dates: Dates) {
   expect keeps_rules(docket, dates)
   expect_fair_waits(docket, dates)
 
-  // No job that's left out would fit, and none that's placed has better dates.
+  // No job that's left out would fit, and no ordinary one that's placed has better dates.
+  (urgent, before) = (urgent_dates(docket), old_dates(docket))
+  var has_same_urgent_dates = true
   for job, request in docket.requests {
+    if request.is_urgent {
+      expect dates[job] == urgent[job]
+      if dates[job] != before[job] { has_same_urgent_dates = false }
+      if dates[job] is not none { continue }
+    }
+
     var others = copy dates
     others[job] = none
     limit = Int(docket.weekly_detour_limit)
     expect dates[job] == cheapest(docket.town, limit, standing(docket, others), request, 56)
   }
 
-  before = old_dates(docket)
-  if keeps_rules(docket, before) { expect placed_count(dates) >= placed_count(before) }
+  if has_same_urgent_dates and keeps_rules(docket, before) {
+    expect placed_count(dates) >= placed_count(before)
+  }
 }
 
 // Tries every combination of dates. Returns the fewest requests that have to be left out, which

@@ -82,7 +82,7 @@ pub fn Openings.added_meters(self, edit meter: Meter, closure: Closure) -> i128?
 // Whether any dates in the job's window keep its calendar, whatever else is closed.
 pub fn Openings.can_keep_calendar(self) -> Bool { not @choices.is_empty() }
 
-fn Openings.first_fit(self, edit meter: Meter) -> Closure? {
+pub fn Openings.first_fit(self, edit meter: Meter) -> Closure? {
   @choices.first_where(closure => @added_meters(edit meter, closure) is not none)
 }
 

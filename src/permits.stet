@@ -34,6 +34,7 @@ pub data Request {
   earliest: Day,
   latest: Day,
   calendar: Frozen<Calendar>? = none,  // With none, every day is a working day.
+  is_urgent: Bool = false,
 } where earliest <= latest
 
 // All that the office knows. The requests are in application order.

@@ -7,6 +7,7 @@ import ./openings { Openings, earliest_dates, shapes_of }
 import ./permits { Closure, Dates, Docket }
 import ./shifts { Mover, Shapes }
 import ./timeline { Timeline }
+import ./urgency
 
 // Lower is better, and each field only settles the ties of those above it.
 data Score {
@@ -211,11 +212,11 @@ fn Search.limit_waits(edit self, rounds: Size) {
 
 // Starts from as many of the old module's dates as keep the rules, and never places fewer jobs. The
 // waits are limited last, when the jobs have their places, so that it costs none of them its place.
-pub fn find_dates(docket: Docket, old_dates: Dates, rounds: Size) -> Dates {
+fn arrange(docket: Docket, old_dates: Dates, rounds: Size, take meter: Meter) -> Dates {
   var search = Search {
     docket,
     shapes: docket.requests.map(request => shapes_of(request)),
-    meter: Meter(docket.town),
+    meter,
     dates: List.filled(docket.requests.size, none),
   }
 
@@ -231,4 +232,12 @@ pub fn find_dates(docket: Docket, old_dates: Dates, rounds: Size) -> Dates {
   search.settle()
   search.limit_waits(rounds)
   search.dates
+}
+
+pub fn find_dates(docket: Docket, old_dates: Dates, rounds: Size) -> Dates {
+  var meter = Meter(docket.town)
+  urgent = urgency.first_dates(urgency.urgent_docket(docket), edit meter)
+  old_ordinary = urgency.ordinary_part(docket.requests, old_dates)
+  ordinary = arrange(urgency.ordinary_docket(docket, urgent), old_ordinary, rounds, meter)
+  urgency.in_application_order(docket.requests, urgent, ordinary)
 }

@@ -1,5 +1,5 @@
 import ./calendar { Day }
-import ./drawn { with_calendars }
+import ./drawn { with_calendars, with_urgent_jobs }
 import ./model
 import ./office { old_dates }
 import ./permits { Permit, Request }
@@ -209,6 +209,58 @@ test "every rule holds for jobs with calendars, alone and in groups" {
   }
 }
 
+fn urgently(request: Request) -> Request { Request { ..request, is_urgent: true } }
+
+test "an urgent job makes way for nobody, not even a later urgent one that has no choice" {
+  north = Request { ..in_march(north_bridge, 4, 1, 4), is_urgent: each(false, true) }
+  expect found([urgently(in_march(mill_bridge, 5, 1, 14)), north])
+    == [closed_in_march(mill_bridge, 1, 5), none]
+}
+
+test "an urgent job still waits for a route, and for room in the week" {
+  docket = beside_permit(closed_in_march(each(north_bridge, hospital_road), 1, 7), [
+    urgently(with_no_deadline(mill_bridge, 2, 3)),
+  ])
+
+  expect find_dates(docket, old_dates(docket), default_rounds)
+    == [closed_in_march(mill_bridge, 8, 9)]
+}
+
+test "beside an urgent job, the old module's dates are still kept if others would shut a job out" {
+  requests: List<Request> = [
+    urgently(in_march(north_bridge, 1, 1, 21)),
+    in_march(hill_road, 7, 8, 21),
+    in_march(quarry_lane, 2, 13, 14),
+  ]
+
+  docket = Docket { ..millbrook(), requests }
+  expect find_dates(docket, old_dates(docket), rounds: 0) == old_dates(docket)
+}
+
+test "every rule holds for urgent jobs, and for those around them" {
+  set_time_limit(120s)
+  var rng = random.new(10)
+  for _ in 0..100 {
+    var docket = with_urgent_jobs(edit rng, draw_patient_docket(edit rng))
+    if rng.chance(0.5) { docket = with_calendars(edit rng, docket, march(1), 150) }
+    model.expect_every_rule(docket, find_dates(docket, old_dates(docket), rng.below(20)))
+  }
+}
+
+test "withdrawing any ordinary request leaves every urgent job as it was" {
+  var rng = random.new(11)
+  for _ in 0..60 {
+    var docket = with_urgent_jobs(edit rng, draw_patient_docket(edit rng))
+    var dates = find_dates(docket, old_dates(docket), rounds: 20)
+    while docket.requests.find_where(request => not request.is_urgent) is some(withdrawn) {
+      _ = docket.requests.remove(withdrawn)
+      _ = dates.remove(withdrawn)
+      now = find_dates(docket, old_dates(docket), rounds: 20)
+      for job, request in docket.requests { expect not request.is_urgent or now[job] == dates[job] }
+    }
+  }
+}
+
 // Jobs in the first three weeks of March that are in nobody's way, as they're on a street that
 // leads nowhere.
 fn with_bystanders(docket: Docket, count: Size) -> Docket {
@@ -337,5 +389,37 @@ test "crowded dockets with calendars get the best dates that any combination giv
     meters = [1, 8, 15].sum(monday => model.week_meters(town, closures, march(monday)))
     expect (dates.size - closures.size, dates.map(granted => granted is none), meters)
       == model.optimum(town, limit, [], docket.requests)
+  }
+}
+
+test "around urgent jobs, the rest get the best dates that any combination gives" {
+  set_time_limit(120s)
+  town = millbrook().town
+  var rng = random.new(12)
+  for _ in 0..100 {
+    requests = List.filled_by(6, _ => {
+      (days, earliest) = (rng.between(1, 5), rng.between(1, 8))
+      in_march(rng.below(8), days, earliest, earliest + days - 1 + rng.below(5))
+    })
+
+    limit = rng.between(2000, 9000)
+    plain = Docket { town, weekly_detour_limit: u64(limit), issued: [], requests }
+    docket = with_urgent_jobs(edit rng, plain)
+    dates = find_dates(docket, old_dates(docket), default_rounds)
+    (urgent, all) =
+      (model.standing(docket, model.urgent_dates(docket)), model.standing(docket, dates))
+    added = [1, 8, 15]
+      .map(monday => march(monday))
+      .sum(monday => model.week_meters(town, all, monday) - model.week_meters(town, urgent, monday))
+
+    var ordinary = List<Request>(), is_left_out = List<Bool>()
+    for job, request in docket.requests {
+      if request.is_urgent { continue }
+      ordinary.push(request)
+      is_left_out.push(dates[job] is none)
+    }
+
+    expect (is_left_out.count(is_out => is_out), is_left_out, added)
+      == model.optimum(town, limit, urgent, ordinary)
   }
 }

@@ -1,0 +1,56 @@
+// Urgent jobs get their dates first. The ordinary requests then see them as issued permits, which
+// no rearrangement can move.
+import ./detours { Meter }
+import ./openings { Openings, shapes_of }
+import ./permits { Dates, Docket, Permit, Request }
+
+// The docket as it would be if no ordinary request had been made.
+pub fn urgent_docket(docket: Docket) -> Docket {
+  Docket { ..docket, requests: docket.requests.filter(request => request.is_urgent) }
+}
+
+// Gives each request in turn the first dates on which it fits.
+pub fn first_dates(docket: Docket, edit meter: Meter) -> Dates {
+  var dates = Dates()
+  for request in docket.requests {
+    others = docket.closures_with(dates)
+    openings = Openings(request, shapes_of(request), others, docket.weekly_detour_limit)
+    dates.push(openings.first_fit(edit meter))
+  }
+
+  dates
+}
+
+// What's left to arrange once the urgent jobs have these dates.
+pub fn ordinary_docket(docket: Docket, urgent_dates: Dates) -> Docket {
+  granted = urgent_dates.filter_map(dates => Permit { id: "", closure: try dates })
+  Docket {
+    ..docket,
+    issued: docket.issued + granted,
+    requests: docket.requests.filter(request => not request.is_urgent),
+  }
+}
+
+// Of every request's dates, just those of the ordinary ones.
+pub fn ordinary_part(requests: [Request], dates: Dates) -> Dates {
+  var part = Dates()
+  for job, request in requests {
+    if not request.is_urgent { part.push(dates[job]) }
+  }
+
+  part
+}
+
+pub fn in_application_order(requests: [Request], urgent: Dates, ordinary: Dates) -> Dates {
+  var dates = Dates(), urgent_count = 0
+  for job, request in requests {
+    if request.is_urgent {
+      dates.push(urgent[urgent_count])
+      urgent_count += 1
+    } else {
+      dates.push(ordinary[job - urgent_count])
+    }
+  }
+
+  dates
+}
