@@ -28,6 +28,7 @@ data RequestEntry {
   earliest: Date,
   latest: Date,
   calendar: Name?,
+  urgent: Bool = false,
 } where earliest <= latest, "latest is before earliest"
 
 RequestEntry is Json { null_is_none = false }
@@ -180,6 +181,7 @@ spec fn are_same_requests(
       and requests[at].days == entry.days
       and requests[at].earliest == entry.earliest.day_number()
       and requests[at].latest == entry.latest.day_number()
+      and requests[at].is_urgent == entry.urgent
       and requests[at].calendar?.name == entry.calendar
       and if requests[at].calendar is some(crew) {
         any listed in calendars { is_same_calendar(crew, listed) }
@@ -230,6 +232,7 @@ pub fn read_docket(source: [u8]) -> Docket {
       } else {
         none
       },
+      is_urgent: entry.urgent,
     })
   }
 

@@ -186,3 +186,15 @@ test "a null doesn't stand for no calendar, or for no days off" {
   expect calendar_complaint(`"days_off": []`, `"days_off": null`).contains("calendars[0].days_off")
   expect complaint(`"issued"`, `"calendars": null, "issued"`).contains("calendars")
 }
+
+test "a request is urgent only if it says true" {
+  var docket = read_docket(sample)
+  expect read_docket(sample.replace(`"days": 2`, `"days": 2, "urgent": false`)) == docket
+  docket.requests[0].is_urgent = true
+  expect read_docket(sample.replace(`"days": 2`, `"days": 2, "urgent": true`)) == docket
+}
+
+test "any other value for urgent is refused by name" {
+  value = each("null", "0", "1", `"true"`, `""`, "[]", "[true]", "\{}")
+  expect complaint(`"days": 2`, `"days": 2, "urgent": ` + value).starts_with(`"requests[0].urgent"`)
+}

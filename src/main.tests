@@ -682,3 +682,275 @@ test "a request for a calendar that isn't listed exits with 2" with scenarios {
     expect run_command("-", input: input) == failure(2, `no calendar is named "nights"`)
   })
 }
+
+fn urgent(job: Str, value: Str = "true") -> Text { job.replace("}", ", \"urgent\": {value}}") }
+
+test "an urgent job starts on Thursday, while an ordinary one waits for Monday" with scenarios {
+  requests = [
+    urgent(
+      by_crew("weekdays", request("gas", "High Street", 3, "2027-03-04", "2027-03-21")),
+      "false",
+    ),
+    urgent(by_crew("weekdays", request("leak", "Hill Road", 3, "2027-03-04", "2027-03-21"))),
+  ]
+
+  input = millbrook_with_crews([], requests, [weekday_crew()])
+  stdout = """
+    Proposed dates:
+    Job   Street       First day   Last day    Idle days  Shares with
+    gas   High Street  2027-03-08  2027-03-10          0
+    leak  Hill Road    2027-03-04  2027-03-08          2
+
+    Issued permits, unchanged: none
+
+    Weekly detours in meters, with a limit of 6000:
+    Week of     Issued only  New version  Old version  Old version cuts off
+    2027-03-01            0         2000         1500
+    2027-03-08            0          500            0
+
+    Placed only by the new version: none
+
+    Placed only by the old version: none
+
+    Placed by neither: none
+
+    Too few working days in the old version:
+    Job   Street       First day   Last day    Working days
+    gas   High Street  2027-03-04  2027-03-06  2 of 3
+    leak  Hill Road    2027-03-04  2027-03-06  2 of 3
+
+    """
+  with_tool(() => {
+    expect run_command("-", input: input) == CommandResult { stdout }
+  })
+}
+
+test "an urgent job doesn't wait to share a closure, but others may share its own" with scenarios {
+  issued = [permit("P1", "Hill Road", "2027-03-15", "2027-03-19")]
+  requests = [
+    request("fiber", "Hill Road", 2, "2027-03-01", "2027-03-31"),
+    urgent(request("leak", "Hill Road", 3, "2027-03-03", "2027-03-31")),
+  ]
+
+  input = millbrook_with(issued, requests)
+  stdout = """
+    Proposed dates:
+    Job    Street     First day   Last day    Shares with
+    fiber  Hill Road  2027-03-03  2027-03-04  leak
+    leak   Hill Road  2027-03-03  2027-03-05  fiber
+
+    Issued permits, unchanged:
+    Permit  Street     First day   Last day
+    P1      Hill Road  2027-03-15  2027-03-19
+
+    Weekly detours in meters, with a limit of 6000:
+    Week of     Issued only  New version  Old version  Old version cuts off
+    2027-03-01            0         1500         1000
+    2027-03-08            0            0         1500
+    2027-03-15         2500         2500         2500
+
+    Placed only by the new version: none
+
+    Placed only by the old version: none
+
+    Placed by neither: none
+
+    """
+  with_tool(() => {
+    expect run_command("-", input: input) == CommandResult { stdout }
+  })
+}
+
+test "an urgent job keeps its place, though two ordinary ones could have had it" with scenarios {
+  requests = [
+    request("railings", "North Bridge", 2, "2027-03-01", "2027-03-03"),
+    request("lamps", "North Bridge", 2, "2027-03-02", "2027-03-04"),
+    urgent(request("leak", "Mill Bridge", 4, "2027-03-01", "2027-03-04")),
+  ]
+
+  input = millbrook_with([], requests)
+  stdout = """
+    Proposed dates:
+    Job   Street       First day   Last day    Shares with
+    leak  Mill Bridge  2027-03-01  2027-03-04
+
+    Issued permits, unchanged: none
+
+    Weekly detours in meters, with a limit of 6000:
+    Week of     Issued only  New version  Old version  Old version cuts off
+    2027-03-01            0         3200     no route  Riverside
+
+    Placed only by the new version: none
+
+    Placed only by the old version:
+    Job       Street        First day   Last day    Why not now
+    railings  North Bridge  2027-03-01  2027-03-02  any dates cut off a neighborhood, along with other closures
+
+    Placed by neither:
+    Job    Street        Why not
+    lamps  North Bridge  any dates cut off a neighborhood, along with other closures
+
+    """
+  with_tool(() => {
+    expect run_command("-", input: input) == CommandResult { stdout }
+  })
+}
+
+test "an urgent job comes first for the week's detours" with scenarios {
+  requests = [
+    request("fiber", "Hill Road", 5, "2027-03-01", "2027-03-21"),
+    urgent(request("leak", "Mill Bridge", 5, "2027-03-01", "2027-03-21")),
+  ]
+
+  input = millbrook_with([], requests)
+  stdout = """
+    Proposed dates:
+    Job    Street       First day   Last day    Shares with
+    fiber  Hill Road    2027-03-04  2027-03-08
+    leak   Mill Bridge  2027-03-01  2027-03-05
+
+    Issued permits, unchanged: none
+
+    Weekly detours in meters, with a limit of 6000:
+    Week of     Issued only  New version  Old version  Old version cuts off
+    2027-03-01            0         6000  (over) 6500
+    2027-03-08            0          500            0
+
+    Placed only by the new version: none
+
+    Placed only by the old version: none
+
+    Placed by neither: none
+
+    """
+  with_tool(() => {
+    expect run_command("-", input: input) == CommandResult { stdout }
+  })
+}
+
+test "an urgent job isn't put off to make room, even where the old module placed both"
+    with scenarios {
+  issued = [permit("P1", "Mill Bridge", "2027-03-01", "2027-03-01")]
+  requests = [
+    request("railings", "North Bridge", 3, "2027-03-03", "2027-03-05"),
+    urgent(request("leak", "Mill Bridge", 3, "2027-03-03", "2027-03-21")),
+  ]
+
+  input = millbrook_with(issued, requests)
+  stdout = """
+    Proposed dates:
+    Job   Street       First day   Last day    Shares with
+    leak  Mill Bridge  2027-03-03  2027-03-05
+
+    Issued permits, unchanged:
+    Permit  Street       First day   Last day
+    P1      Mill Bridge  2027-03-01  2027-03-01
+
+    Weekly detours in meters, with a limit of 6000:
+    Week of     Issued only  New version  Old version  Old version cuts off
+    2027-03-01          800         3200          800
+    2027-03-08            0            0         2400
+
+    Placed only by the new version: none
+
+    Placed only by the old version:
+    Job       Street        First day   Last day    Why not now
+    railings  North Bridge  2027-03-03  2027-03-05  any dates cut off a neighborhood, along with other closures
+
+    Placed by neither: none
+
+    """
+  with_tool(() => {
+    expect run_command("-", input: input) == CommandResult { stdout }
+  })
+}
+
+test "urgent jobs don't wait for each other to share a closure" with scenarios {
+  requests = [
+    urgent(request("sinkhole", "Hill Road", 2, "2027-03-04", "2027-03-21")),
+    urgent(request("leak", "Hill Road", 3, "2027-03-02", "2027-03-21")),
+  ]
+
+  input = millbrook_with([], requests)
+  stdout = """
+    Proposed dates:
+    Job       Street     First day   Last day    Shares with
+    sinkhole  Hill Road  2027-03-04  2027-03-05  leak
+    leak      Hill Road  2027-03-02  2027-03-04  sinkhole
+
+    Issued permits, unchanged: none
+
+    Weekly detours in meters, with a limit of 6000:
+    Week of     Issued only  New version  Old version  Old version cuts off
+    2027-03-01            0         2000         1000
+    2027-03-08            0            0         1500
+
+    Placed only by the new version: none
+
+    Placed only by the old version: none
+
+    Placed by neither: none
+
+    """
+  with_tool(() => {
+    expect run_command("-", input: input) == CommandResult { stdout }
+  })
+}
+
+test "an urgent job keeps its window and its calendar" with scenarios {
+  requests = [
+    urgent(request("sinkhole", "High Street", 5, "2027-03-06", "2027-03-09")),
+    urgent(by_crew("weekdays", request("leak", "Hill Road", 5, "2027-03-06", "2027-03-31"))),
+  ]
+
+  input = millbrook_with_crews([], requests, [
+    crew("weekdays", monday_to_friday, [("2027-03-08", "2027-03-08")], 2),
+  ])
+  stdout = """
+    Proposed dates:
+    Job   Street     First day   Last day    Idle days  Shares with
+    leak  Hill Road  2027-03-09  2027-03-15          2
+
+    Issued permits, unchanged: none
+
+    Weekly detours in meters, with a limit of 6000:
+    Week of     Issued only  New version  Old version  Old version cuts off
+    2027-03-01            0            0         1000
+    2027-03-08            0         3000         1500
+    2027-03-15            0          500            0
+
+    Placed only by the new version: none
+
+    Placed only by the old version: none
+
+    Placed by neither:
+    Job       Street       Why not
+    sinkhole  High Street  it's longer than its window
+
+    Too few working days in the old version:
+    Job   Street     First day   Last day    Working days
+    leak  Hill Road  2027-03-06  2027-03-10  2 of 5
+
+    """
+  with_tool(() => {
+    expect run_command("-", input: input) == CommandResult { stdout }
+  })
+}
+
+test "an urgent that isn't true or false exits with 2" with scenarios {
+  leak = urgent(request("leak", "Hill Road", 3, "2027-03-04", "2027-03-21"), each(`"yes"`, "null"))
+  with_tool(() => {
+    outcome = run_command("-", input: millbrook_with([], [leak]))
+    expect outcome.exit_code == 2 and outcome.stdout == ""
+    expect outcome.stderr.starts_with(`closures: "requests[0].urgent"`)
+  })
+}
+
+test "a cut-off outside history stops an urgent job too, whichever request ends history"
+    with scenarios {
+  early = request("gas", "High Street", 1, "2020-06-07", "2027-03-28")
+  with_tool(() => {
+    expect run_command("-", input: millbrook_with(expired_permits(), [urgent(deck()), early]))
+      == failure(1, expired_cut_off)
+  })
+}
