@@ -188,6 +188,7 @@ pub fn docket_json(docket: Docket) -> Text {
       _ = calendars.push_unique(json_calendar(crew))
     }
 
+    if request.is_urgent { fields.push(("urgent", "true")) }
     requests.push(json_object(fields))
   }
 

@@ -3,7 +3,7 @@ import random
 import sim
 import server/scenarios { CommandResult, run_command }
 import ./drawn { docket_json, draw_blocked_docket, draw_docket, draw_docket_with_history }
-import ./drawn { draw_docket_with_calendars }
+import ./drawn { draw_docket_with_calendars, with_urgent_jobs }
 import ./model
 import ./model_report { expect_fair_blame, expected_cut_off, expected_report, expected_warning }
 import ./model_report { printed_dates }
@@ -214,6 +214,33 @@ test "all that's printed is the model's, on dockets with calendars" with scenari
     "has too few working days",
     "idle too long",
     "this street alone",
+    "along with other closures",
+    "exceed the weekly limit",
+    "0001-01-01",
+    "9999-12-27",
+  ] {
+    expect outputs.count(output => output.contains(part)) >= 5
+  }
+}
+
+test "all that's printed is the model's, on dockets with urgent jobs" with scenarios {
+  set_time_limit(120s)
+  var rng = random.new(5), outputs = List<Text>()
+  with_tool(
+    () => for _ in 0..400 {
+      docket = if rng.chance(0.5) {
+        draw_docket(edit rng)
+      } else {
+        draw_docket_with_calendars(edit rng)
+      }
+
+      outputs.push(judged_output(with_urgent_jobs(edit rng, docket), rounds: rng.below(5)))
+    }
+  )
+
+  for part in [
+    "Placed only by the new version:\n",
+    "Placed only by the old version:\n",
     "along with other closures",
     "exceed the weekly limit",
     "0001-01-01",

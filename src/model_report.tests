@@ -226,7 +226,9 @@ pub fn expected_report(docket: Docket, dates: Dates) -> Text {
       continue
     }
 
-    why = reason(docket, standing(docket, dates), request)
+    // An urgent job only had to fit beside the urgent ones before it.
+    rivals = if request.is_urgent { model.urgent_dates(docket)[..job] } else { dates[..] }
+    why = reason(docket, standing(docket, rivals), request)
     if old_dates[job] is some(closure) {
       only_old.lines.push("{cells(docket, request.id, closure)}|{why}")
     } else {

@@ -1,6 +1,7 @@
 // Why a job has no dates, so that the office can tell the applicant what to change.
 import ./detours { Meter }
 import ./openings { Openings, shapes_of }
+import ./permits { Closure, Dates }
 import ./schedule { Schedule }
 
 pub table Refusal   | text: Str {
@@ -12,6 +13,19 @@ pub table Refusal   | text: Str {
   over_limit        | "any dates that keep the routes open exceed the weekly limit"
 }
 
+// The closures that a job had to fit beside. Those that came after an urgent job aren't to blame.
+fn in_the_way_of(schedule: Schedule, job: Size) -> List<Closure> {
+  docket = schedule.docket
+  if not docket.requests[job].is_urgent { return docket.closures_with(schedule.dates) }
+
+  var ahead = Dates()
+  for earlier in 0..job {
+    if docket.requests[earlier].is_urgent { ahead.push(schedule.dates[earlier]) }
+  }
+
+  docket.closures_with(ahead)
+}
+
 pub fn refusal(schedule: Schedule, job: Size, edit meter: Meter) -> Refusal {
   require schedule.dates[job] is none
 
@@ -19,7 +33,7 @@ pub fn refusal(schedule: Schedule, job: Size, edit meter: Meter) -> Refusal {
   if request.days > request.window().days() { return :too_long }
   if request.days > request.working_days(request.earliest, request.latest) { return :too_few_days }
 
-  others = schedule.docket.closures_with(schedule.dates)
+  others = in_the_way_of(schedule, job)
   unlimited = Openings(request, shapes_of(request), others, i128.max_value())
   if not unlimited.can_keep_calendar() { return :idle_too_long }
   if not meter.daily([request.street]).cut_off.is_empty() { return :only_route }

@@ -55,3 +55,24 @@ test "another applicant's job counts toward cutting a neighborhood off" {
   var meter = Meter(docket.town)
   expect refusal(planner.plan(docket, [none, none]), 1, edit meter) == :cuts_off_together
 }
+
+test "only a job that went before an urgent one counts toward its reason" {
+  // The leak is too costly beside the permit. If it went first, a higher limit would let it in.
+  leak = Request {
+    id: "leak",
+    street: mill_bridge,
+    days: 5,
+    earliest: march(8),
+    latest: march(12),
+    is_urgent: true,
+  }
+
+  other = Request { ..leak, id: "other", street: north_bridge, is_urgent: each(false, true) }
+  job = each(0, 1)
+  docket = Docket { ..millbrook(), requests: if job == 0 { [leak, other] } else { [other, leak] } }
+  schedule = planner.plan(docket, [none, none])
+  var meter = Meter(docket.town)
+  expect schedule.dates[1 - job] is not none
+  expect refusal(schedule, job, edit meter)
+    == if other.is_urgent and job == 1 { :cuts_off_together } else { :over_limit }
+}
