@@ -8,6 +8,7 @@ import ./schedule { Schedule }
 import ./search
 import ./timeline { Timeline }
 import ./town { Town }
+import ./urgency { keeps_urgent_dates }
 
 // No dates can help, since these neighborhoods are cut off before any request is granted.
 pub data AlreadyCutOff { day: Int, neighborhoods: List<Size> }
@@ -64,6 +65,14 @@ pub const default_rounds = 500
 pub fn plan(docket: Docket, old_dates: Dates, rounds: Size = default_rounds) -> Schedule {
   claim if succeeds { result.docket == docket }
   claim if succeeds { keeps_weekly_limit(docket, result.dates, _) returned true }
+
+  // The urgent jobs' dates are chosen as if no ordinary request had been made, and never changed.
+  claim if succeeds {
+    any urgency.first_dates(asked, _) returned urgent {
+      asked == Docket { ..docket, requests: docket.requests.filter(request => request.is_urgent) }
+        and keeps_urgent_dates(docket.requests, result.dates, urgent)
+    }
+  }
 
   // It blames the issued permits exactly when they're at fault, and says when and for whom.
   claim (fails AlreadyCutOff { .. }) == not every day: Day {

@@ -2,7 +2,7 @@
 // no rearrangement can move.
 import ./detours { Meter }
 import ./openings { Openings, shapes_of }
-import ./permits { Dates, Docket, Permit, Request }
+import ./permits { Closure, Dates, Docket, Permit, Request }
 
 // The docket as it would be if no ordinary request had been made.
 pub fn urgent_docket(docket: Docket) -> Docket {
@@ -41,9 +41,23 @@ pub fn ordinary_part(requests: [Request], dates: Dates) -> Dates {
   part
 }
 
+// Whether the urgent jobs among these requests have exactly the dates in `urgent`, in that order.
+pub spec fn keeps_urgent_dates(requests: [Request], dates: [Closure?], urgent: [Closure?]) -> Bool {
+  dates.size == requests.size and every job, request in requests {
+    if request.is_urgent {
+      urgent.get(requests[..job].count(earlier => earlier.is_urgent)) == some(dates[job])
+    }
+  }
+}
+
 pub fn in_application_order(requests: [Request], urgent: Dates, ordinary: Dates) -> Dates {
+  claim keeps_urgent_dates(requests, result, urgent)
+
   var dates = Dates(), urgent_count = 0
   for job, request in requests {
+    invariant urgent_count == requests[..job].count(earlier => earlier.is_urgent)
+    invariant keeps_urgent_dates(requests[..job], dates, urgent)
+
     if request.is_urgent {
       dates.push(urgent[urgent_count])
       urgent_count += 1
