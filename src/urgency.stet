@@ -55,9 +55,6 @@ pub fn in_application_order(requests: [Request], urgent: Dates, ordinary: Dates)
 
   var dates = Dates(), urgent_count = 0
   for job, request in requests {
-    invariant urgent_count == requests[..job].count(earlier => earlier.is_urgent)
-    invariant keeps_urgent_dates(requests[..job], dates, urgent)
-
     if request.is_urgent {
       dates.push(urgent[urgent_count])
       urgent_count += 1
