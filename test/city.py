@@ -120,3 +120,18 @@ for monday, _, new_total, *_ in weeks:
 # The town is crowded enough to matter, and refusing most of the jobs wouldn't pass.
 assert any(row[3] == "no route" for row in weeks) and only_new and only_old
 assert len(proposed) >= JOBS * 0.8, len(proposed)
+
+
+def urgent_dates(jobs):
+    """The id, street and dates of each urgent job that the program places among these."""
+    source = json.dumps({**docket, "requests": jobs})
+    report = subprocess.check_output([os.environ["PROGRAM"], "-"], input=source, text=True)
+    rows = [re.split(" {2,}", line) for line in report.split("\n\n")[0].splitlines()[2:]]
+    return [row[:4] for row in rows if requests[row[0]]["urgent"]]
+
+
+# With every fourth job urgent, those get the same dates as they would with no others to compete with.
+for number, job in enumerate(requests.values()):
+    job["urgent"] = number % 4 == 3
+alone = urgent_dates([job for job in requests.values() if job["urgent"]])
+assert urgent_dates(list(requests.values())) == alone and len(alone) >= JOBS / 4 * 0.8
