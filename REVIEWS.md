@@ -1,5 +1,76 @@
 # Reviews
 
+## 2027-01-09, a second look (e67da99)
+**One bug was found:** a few jobs with no deadline can take minutes. No wrong date or figure was found.
+
+### Bug: a dozen jobs with no deadline take minutes, for a report that needs under a second
+**Input.** Take examples/millbrook.json, with no issued permits, and run it with the default rounds.
+- Add a calendar, `weekdays`, that works Monday to Friday and has a `max_idle_days` of 4. It has seven
+  single days off in each of 2027, 2028 and 2029, in order: 01-01, 03-26, 05-31, 07-05, 09-06, 11-25
+  and 12-24.
+- Every request names that calendar, and has a window from 2027-03-01 to 9999-12-31. A far date is the
+  only way to say that a job has no deadline.
+
+These are the requests' streets and days, in application order. Each list is a docket of its own.
+- **8 jobs:** North Bridge 60, North Bridge 10, North Bridge 40, Park Avenue 10, North Bridge 60,
+  North Bridge 120, North Bridge 60, Park Avenue 5.
+- **12 jobs:** River Walk 40, Mill Bridge 40, Mill Bridge 40, North Bridge 120, Quarry Lane 10,
+  North Bridge 40, River Walk 40, River Walk 60, North Bridge 40, North Bridge 5, North Bridge 20,
+  North Bridge 20.
+- **16 jobs,** with a weekly limit of 20000, and those days off in 2030 and 2031 too: Hill Road 40,
+  River Walk 10, Quarry Lane 60, Mill Bridge 60, High Street 60, River Walk 20, Quarry Lane 20,
+  River Walk 90, River Walk 20, North Bridge 10, High Street 10, Quarry Lane 10, Park Avenue 5,
+  North Bridge 5, Hill Road 5, River Walk 120.
+
+**The right answer** is the report within seconds. The ticket for calendars (aab9589) says that "jobs,
+windows and days off that last for centuries must still be answered in seconds", and README.md says
+that ten such jobs take a few. Seconds would do, since every job is placed in 2027, and the report is
+the same, byte for byte, for each `latest` below.
+
+**What the program did.** It printed nothing for this long, and then gave that report and exit code 0.
+
+| Every `latest` | 8 jobs | 12 jobs | 16 jobs |
+|-|-|-|-|
+| 2040-12-31 | 0.5 s | 0.5 s | 0.6 s |
+| 2099-12-31 | 0.8 s | 1.3 s | not run |
+| 2999-12-31 | 6 s | 13 s | not run |
+| 9999-12-31 | **32 s** | **120 s** | **314 s** |
+
+At most three runs shared four cores. With 9999 and no days off, each docket takes under half a second.
+
+It gets worse with more jobs. Forty like these, on a grid of 180 streets, took 1.4 seconds with 2033
+and 17 with 2099, for the same report. With 9999 the run was stopped after more than 30 minutes.
+
+Most dockets aren't affected, so keep these ones exactly as they are. Of about 900 random ones like
+them, with 8 to 24 jobs, 15 were stopped at 5 seconds. Six of those were run again, and each took over
+two minutes.
+
+### What else was tried
+All of it was on the built program, and none of it showed a bug.
+- Long jobs: about 2,400 random dockets with jobs of up to 500 working days, windows of up to four
+  years, three calendars and urgent jobs. A separate checker tried every start, for NOTES.md's rules 1,
+  2, 4, 5, 7, 8 and 10.
+- About 4,700 dockets of two or three jobs. Wherever a job was left out, trying every combination of
+  dates placed no more jobs, and no earlier applicant.
+- "Exactly as today": 1,600 dockets gave the same output and exit code as the builds from before urgent
+  jobs (ed84ffb) or before calendars (f3fb5a1), also with `"urgent": false`.
+- Size: 2,000 requests over eight years took 10 seconds, and 1,000 urgent ones took 1, on 180 streets.
+  On 2,000 streets, 200 requests beside 20,000 expired permits took 32.
+- Its surroundings: started through a link or the PATH, with an empty or misleading environment, or
+  beside Python files named like its own. Also input that stalls for 35 seconds, a reader that waits
+  70, closed streams, signals, and a run that's suspended and resumed.
+- Other ways to write dates, numbers, weekdays, `urgent` and `--rounds`, and a message that names 20,000
+  neighborhoods.
+
+### For the owner to decide
+README.md allows both. They use Millbrook too, where P1 closed Orchard Close on 2020-06-01 and 02.
+1. **A cut-off that's still to come can count as history, and the warning may not name it.** Add P2 on
+   Orchard Close from 2027-01-11 to 2027-01-15, the week after this review, and one request whose window
+   opens on 2027-03-01. The exit code is 0, and the warning names only P1 and 2020. The only sign that
+   Orchards is about to lose its route is "no route" in the weekly table.
+2. **With no requests, an expired permit stops the run.** P1 alone gives exit code 1 and no report, as
+   no day is then history. So a file that worked fails once its last request has been issued.
+
 ## 2027-01-09, after urgent jobs (3197194)
 **No bug was found** in the dates, the report or the exit codes. README.md's running times are too low
 for wide windows, which is item 6 below.
