@@ -332,6 +332,97 @@ test "a cut-off in history gets a warning, and stops nothing" with scenarios {
   })
 }
 
+fn gas_in_march() -> Text { request("gas", "High Street", 3, "2027-03-01", "2027-03-28") }
+
+test "an old cut-off doesn't hide a later one" with scenarios {
+  issued = [
+    permit("P1", "Orchard Close", "2020-06-01", "2020-06-02"),
+    permit("P2", "Orchard Close", "2027-01-11", "2027-01-15"),
+  ]
+
+  stdout = """
+    Proposed dates:
+    Job  Street       First day   Last day    Shares with
+    gas  High Street  2027-03-01  2027-03-03
+
+    Issued permits, unchanged:
+    Permit  Street         First day   Last day
+    P1      Orchard Close  2020-06-01  2020-06-02
+    P2      Orchard Close  2027-01-11  2027-01-15
+
+    Weekly detours in meters, with a limit of 6000:
+    Week of     Issued only  New version  Old version  Old version cuts off
+    2020-06-01     no route     no route     no route  Orchards
+    2027-01-11     no route     no route     no route  Orchards
+    2027-03-01            0            0            0
+
+    Placed only by the new version: none
+
+    Placed only by the old version: none
+
+    Placed by neither: none
+
+    """
+  stderr = """
+    closures: warning: on 2020-06-01, the issued permits (P1) already cut off Orchards
+    closures: warning: on 2027-01-11, the issued permits (P2) already cut off Orchards
+
+    """
+  with_tool(() => {
+    expect run_command("-", input: millbrook_with(issued, [gas_in_march()]))
+      == CommandResult { stdout, stderr }
+  })
+}
+
+test "a cut-off gets a new line whenever its permits or its neighborhoods change" with scenarios {
+  issued = [
+    permit("P1", "Orchard Close", "2027-01-04", "2027-01-08"),
+    permit("P2", "Orchard Close", "2027-01-09", "2027-01-22"),
+    permit("P3", "High Street", "2027-01-06", "2027-01-07"),
+    permit("P4", "Mill Bridge", "2027-01-11", "2027-01-15"),
+    permit("P5", "North Bridge", "2027-01-14", "2027-01-18"),
+  ]
+
+  stdout = """
+    Proposed dates:
+    Job  Street       First day   Last day    Shares with
+    gas  High Street  2027-03-01  2027-03-03
+
+    Issued permits, unchanged:
+    Permit  Street         First day   Last day
+    P1      Orchard Close  2027-01-04  2027-01-08
+    P2      Orchard Close  2027-01-09  2027-01-22
+    P3      High Street    2027-01-06  2027-01-07
+    P4      Mill Bridge    2027-01-11  2027-01-15
+    P5      North Bridge   2027-01-14  2027-01-18
+
+    Weekly detours in meters, with a limit of 6000:
+    Week of     Issued only  New version  Old version  Old version cuts off
+    2027-01-04     no route     no route     no route  Orchards
+    2027-01-11     no route     no route     no route  Riverside, Orchards
+    2027-01-18     no route     no route     no route  Orchards
+    2027-03-01            0            0            0
+
+    Placed only by the new version: none
+
+    Placed only by the old version: none
+
+    Placed by neither: none
+
+    """
+  stderr = """
+    closures: warning: on 2027-01-04, the issued permits (P1) already cut off Orchards
+    closures: warning: on 2027-01-09, the issued permits (P2) already cut off Orchards
+    closures: warning: on 2027-01-14, the issued permits (P2, P4, P5) already cut off Riverside, Orchards
+    closures: warning: on 2027-01-16, the issued permits (P2) already cut off Orchards
+
+    """
+  with_tool(() => {
+    expect run_command("-", input: millbrook_with(issued, [gas_in_march()]))
+      == CommandResult { stdout, stderr }
+  })
+}
+
 test "history ends with the Sunday before the first request's week" with scenarios {
   // The deck's window opens on Wednesday the 3rd.
   until_sunday = expired_permits() + [permit("P3", "Orchard Close", "2027-02-28", "2027-02-28")]
