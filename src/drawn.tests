@@ -128,6 +128,20 @@ pub fn draw_docket_with_history(edit rng: Rng) -> Docket {
   Docket { ..docket, weekly_detour_limit: u64(rng.below(40)) }
 }
 
+// Permits that begin and end all through four weeks, in no order. A window opens in the next week.
+pub fn draw_docket_with_long_history(edit rng: Rng) -> Docket {
+  town = draw_town(edit rng)
+  start = [first_day, -12, last_day - 32][rng.below(3)]
+  issued = draw_names(edit rng, "P", rng.between(4, 16)).map(id => {
+    first = start + rng.below(26)
+    last = min(first + rng.below(12), start + 25)
+    Permit { id, closure: Closure { street: rng.below(town.streets.size), first, last } }
+  })
+
+  request = Request { id: "R", street: 0, days: 1, earliest: start + 30, latest: start + 32 }
+  Docket { town, weekly_detour_limit: u64(rng.below(40)), issued, requests: [request] }
+}
+
 fn json_object(fields: [(Str, Text)]) -> Text {
   "\{{fields.map(((name, value)) => "{json.quote(name)}: {value}").join(", ")}}"
 }

@@ -3,9 +3,9 @@ import random
 import sim
 import server/scenarios { CommandResult, run_command }
 import ./drawn { docket_json, draw_blocked_docket, draw_docket, draw_docket_with_history }
-import ./drawn { draw_docket_with_calendars, with_urgent_jobs }
+import ./drawn { draw_docket_with_calendars, draw_docket_with_long_history, with_urgent_jobs }
 import ./model
-import ./model_report { expect_fair_blame, expected_cut_off, expected_report, expected_warning }
+import ./model_report { expect_fair_blame, expected_cut_off, expected_report, expected_warnings }
 import ./model_report { printed_dates }
 import ./office { Office, StreetMap }
 
@@ -146,7 +146,7 @@ test "--rounds sets how hard the search tries" with scenarios {
 // Runs the command on a docket, and judges all that it prints by the model. Returns that text.
 fn judged_output(docket: Docket, rounds: Int) -> Text {
   outcome = run_command("--rounds {rounds} -", input: docket_json(docket))
-  expect_fair_blame(docket, outcome.stderr)
+  for line in outcome.stderr.lines() { expect_fair_blame(docket, line) }
   if expected_cut_off(docket) is some(message) {
     expect outcome == failure(1, message)
     return outcome.stderr
@@ -154,7 +154,7 @@ fn judged_output(docket: Docket, rounds: Int) -> Text {
 
   dates = printed_dates(docket, outcome.stdout)
   expect outcome
-    == CommandResult { stdout: expected_report(docket, dates), stderr: expected_warning(docket) }
+    == CommandResult { stdout: expected_report(docket, dates), stderr: expected_warnings(docket) }
   model.expect_every_rule(docket, dates)
   outcome.stdout + outcome.stderr
 }
@@ -271,6 +271,18 @@ test "only a cut-off outside history stops the report" with scenarios {
   for part in ["warning: on", "closures: on 2027-03-08", "even with every street open"] {
     expect outputs.count(output => output.contains(part)) >= 5
   }
+}
+
+test "every cut-off in history is warned of, as they come, change and go" with scenarios {
+  set_time_limit(120s)
+  var rng = random.new(6), outputs = List<Text>()
+  with_tool(
+    () => for _ in 0..200 {
+      outputs.push(judged_output(draw_docket_with_long_history(edit rng), 0))
+    }
+  )
+
+  expect outputs.count(output => output.count("warning: on") >= 4) >= 50
 }
 
 fn deck() -> Text {
@@ -429,7 +441,11 @@ test "history ends with the Sunday before the first request's week" with scenari
   until_monday = expired_permits() + [permit("P3", "Orchard Close", "2027-02-28", "2027-03-01")]
   with_tool(() => {
     outcome = run_command("-", input: millbrook_with(until_sunday, [deck()]))
-    expect outcome.exit_code == 0 and outcome.stderr == "closures: warning: {expired_cut_off}\n"
+    expect outcome.exit_code == 0
+      and outcome.stderr.lines() == [
+        "closures: warning: {expired_cut_off}",
+        "closures: warning: on 2027-02-28, the issued permits (P3) already cut off Orchards",
+      ]
     expect run_command("-", input: millbrook_with(until_monday, [deck()]))
       == failure(1, "on 2027-03-01, the issued permits (P3) already cut off Orchards")
   })

@@ -68,17 +68,16 @@ pub fn expect_fair_blame(docket: Docket, message: Str) {
   }
 }
 
-// The message for the first of these days on which the issued permits cut off a neighborhood.
-fn first_cut_off(docket: Docket, is_wanted: fn(Int) -> Bool) -> Text? {
-  issued = standing(docket, [])
-  for day in issued.flat_map(closure => days_of(closure)).sorted() {
-    names = names_of(docket, cut_off_on(docket, issued, day))
-    if names.is_empty() or not is_wanted(day) { continue }
-    ids = blamed_ids(docket, day)
-    return "on {iso_date(day)}, the issued permits ({ids.join(", ")}) already cut off {names}"
-  }
+// Which issued permits cut off which neighborhoods on this day, if any do.
+fn cut_off_text(docket: Docket, day: Int) -> Text? {
+  names = names_of(docket, cut_off_on(docket, standing(docket, []), day))
+  if names.is_empty() { return none }
+  "the issued permits ({blamed_ids(docket, day).join(", ")}) already cut off {names}"
+}
 
-  none
+// The days on which any permit is in force, in order.
+fn permit_days(docket: Docket) -> List<Int> {
+  Set.of(standing(docket, []).flat_map(closure => days_of(closure))).keys().sorted()
 }
 
 // The message for exit code 1, or none if every neighborhood has a route once history is over.
@@ -88,13 +87,23 @@ pub fn expected_cut_off(docket: Docket) -> Text? {
     return "there's no route to the hospital from {islands}, even with every street open"
   }
 
-  first_cut_off(docket, day => not is_history(docket, day))
+  for day in permit_days(docket).filter(day => not is_history(docket, day)) {
+    if cut_off_text(docket, day) is some(text) { return "on {iso_date(day)}, {text}" }
+  }
+
+  none
 }
 
 // What standard error gets beside a report.
-pub fn expected_warning(docket: Docket) -> Text {
-  message = first_cut_off(docket, day => is_history(docket, day)) else return ""
-  "closures: warning: {message}\n"
+pub fn expected_warnings(docket: Docket) -> Text {
+  var lines = ""
+  for day in permit_days(docket) {
+    if cut_off_text(docket, day) is some(text) and cut_off_text(docket, day - 1) != text {
+      lines.add("closures: warning: on {iso_date(day)}, {text}\n")
+    }
+  }
+
+  lines
 }
 
 // Why a job that's left out can't go beside the closures that stand.
