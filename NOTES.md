@@ -30,6 +30,8 @@
 11. No ordinary request ever delays an urgent job, or keeps it from getting dates, unless rule 1 stops
     the whole run.
 12. If no request is urgent, urgency changes nothing in the dates or the report.
+13. When a report is printed, every cut-off by the issued permits is warned of, with its neighborhoods
+    and permits.
 
 ## Other rules
 - The old module's "free week" is one in which no other permit holds the same street. It also refuses
@@ -42,7 +44,7 @@
 - If the issued permits cut off a neighborhood outside history, rules 1 and 3 can't both hold. So no
   dates are proposed, and the message names the first such day outside history, with no warning.
 - A request that gets no dates still counts toward where history ends.
-- The warning comes after the report, and only if the report was written.
+- The warnings come after the report, and only if the report was written.
 - To choose the permits that a message names, that day's closed streets are taken in the order of
   `streets`. Each is set aside if reopening it, along with those already set aside, leaves the same
   neighborhoods cut off. Every permit in force on the rest is named, in the order of `issued`.
@@ -52,8 +54,6 @@
   request in application order, and isn't told which are urgent.
 - A job's idle days are its own, even if another job on its street is working then.
 - `calendars` and a request's `calendar` may be left out, but neither may be null.
-- Today's date plays no part. A window that has begun may get dates in the past, so whoever writes
-  the input moves `earliest` forward.
 - Any number of jobs may share a street's closure, with each other or with an issued permit. They may
   overlap only in part, and a shared day's detour counts once.
 - A job that's turned down gets the first reason that applies, and the rest are still scheduled: it's

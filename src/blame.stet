@@ -4,7 +4,7 @@ import ./permits { Closure, Docket, Permit, is_open }
 import ./routes { cut_off_on, has_route, reachable_junctions, routes_survive }
 import ./town { Town }
 
-spec fn cut_off_the_same(town: Town, these: [Closure], those: [Closure], day: Int) -> Bool {
+pub spec fn cut_off_the_same(town: Town, these: [Closure], those: [Closure], day: Int) -> Bool {
   every neighborhood in town.neighborhoods {
     has_route(town, these, day, neighborhood.junction)
       == has_route(town, those, day, neighborhood.junction)

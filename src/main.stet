@@ -7,13 +7,14 @@ import io
 import system
 import tasks
 import ./blame
-import ./calendar
+import ./cut_offs { CutOff }
 import ./input
 import ./office
 import ./permits { Docket }
 import ./planner
 import ./report
 import ./routes
+import ./warnings { cut_off_text, warnings }
 
 // Proposes dates for street work, so that the closures can coexist.
 data Options {
@@ -25,19 +26,22 @@ Options is cli.Cli { file as "FILE", rounds as "--rounds N" }
 
 data Failure { exit_code: u8, message: Text }
 
-fn compare_versions(docket: Docket, rounds: Size) -> Text {
+data Output { report: Text, warnings: List<Text> }
+
+fn compare_versions(docket: Docket, rounds: Size) -> Output {
   old_dates = office.old_dates(docket)
-  report.report(planner.plan(docket, old_dates, rounds), old_dates)
+  schedule = planner.plan(docket, old_dates, rounds)
+  Output { report: report.report(schedule, old_dates), warnings: warnings(schedule) }
 }
 
 fn explain(docket: Docket, cut: planner.AlreadyCutOff) -> Text {
-  names = report.neighborhood_names(docket, cut.neighborhoods)
   if cut.day == routes.before_any_work {
+    names = report.neighborhood_names(docket, cut.neighborhoods)
     return "there's no route to the hospital from {names}, even with every street open"
   }
 
-  ids = blame.permits_to_blame(docket, cut.day).map(permit => permit.id).join(", ")
-  "on {calendar.date_text(cut.day)}, the issued permits ({ids}) already cut off {names}"
+  permits = blame.permits_to_blame(docket, cut.day)
+  cut_off_text(docket, CutOff { day: cut.day, neighborhoods: cut.neighborhoods, permits })
 }
 
 fn run(options: Options) {
@@ -48,7 +52,7 @@ fn run(options: Options) {
   docket = input.read_docket(source) catch e { fail Failure { exit_code: 2, message: e.message } }
 
   // If Python's process dies, or its answer has the wrong type, the call panics.
-  text = tasks.isolated(() => compare_versions(docket, options.rounds)) catch e {
+  output = tasks.isolated(() => compare_versions(docket, options.rounds)) catch e {
     fail match e {
       planner.AlreadyCutOff(cut) => Failure { exit_code: 1, message: explain(docket, cut) }
       planner.FailedCheck(_) => Failure {
@@ -66,12 +70,12 @@ fn run(options: Options) {
     }
   }
 
-  io.write_stdout(text) catch e {
+  io.write_stdout(output.report) catch e {
     fail Failure { exit_code: 3, message: "the output is incomplete: {e}" }
   }
 
-  if planner.cut_off_in_history(docket) is some(cut) {
-    Log.line("closures: warning: {system.unquoted_line(explain(docket, cut))}")
+  for warning in output.warnings {
+    Log.line("closures: warning: {system.unquoted_line(warning)}")
   }
 }
 

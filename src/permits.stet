@@ -22,6 +22,11 @@ pub fn Closure.shares_a_week_with(self, other: Closure) -> Bool {
   monday_of(@first) <= other.last and monday_of(other.first) <= @last
 }
 
+// The days on which a street closes or reopens.
+pub fn changes(closures: [Closure]) -> List<Int> {
+  closures.flat_map(closure => [Int(closure.first), closure.last + 1])
+}
+
 pub data Permit { id: Text, closure: Closure }
 
 pub type Days = Int where it >= 1

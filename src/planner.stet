@@ -3,7 +3,7 @@ import ./calendar { Day }
 import ./detours { Meter, is_busy_week, weeks_of }
 import ./figures { Figures, week_of_timeline }
 import ./permits { Closure, Dates, Docket }
-import ./routes { all_have_routes, before_any_work, has_route, routes_survive }
+import ./routes { all_have_routes, before_any_work, has_route }
 import ./schedule { Schedule }
 import ./search
 import ./timeline { Timeline }
@@ -34,30 +34,6 @@ spec fn is_first_cut_off(
 fn first_cut_off(town: Town, closures: [Closure], since: Int) -> AlreadyCutOff? {
   day = try routes.first_unsafe_day(town, closures, since)
   AlreadyCutOff { day, neighborhoods: routes.cut_off_on(town, closures, day) }
-}
-
-// The first cut-off in history, which is worth a warning but stops nothing.
-pub fn cut_off_in_history(docket: Docket) -> AlreadyCutOff? {
-  claim (result is none) == every day in before_any_work..docket.history_end() {
-    all_have_routes(docket.town, docket.closures_with([]), day)
-  }
-
-  claim if result is some(AlreadyCutOff { day, neighborhoods }) {
-    is_first_cut_off(docket.town, docket.closures_with([]), before_any_work, day, neighborhoods)
-  }
-
-  (issued, end) = (docket.closures_with([]), docket.history_end())
-  begun = issued.filter(closure => closure.first < end)
-  prove every day in before_any_work..end {
-    every junction: Int {
-      has_route(docket.town, begun, day, junction) == has_route(docket.town, issued, day, junction)
-    }
-  } by {
-    routes_survive(docket.town, issued, begun, day)
-    routes_survive(docket.town, begun, issued, day)
-  }
-
-  first_cut_off(docket.town, begun, before_any_work)
 }
 
 pub const default_rounds = 500

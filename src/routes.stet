@@ -199,6 +199,20 @@ proof fn routes_last(town: Town, closures: [Closure], since: Int, day: Int) {
   claim all_have_routes(town, closures, day)
 }
 
+// Whether the same closures are in force on both days.
+pub spec fn are_alike(closures: [Closure], day: Int, other: Int) -> Bool {
+  every closure in closures {
+    (closure.first <= day <= closure.last) == (closure.first <= other <= closure.last)
+  }
+}
+
+pub proof fn same_routes(town: Town, closures: [Closure], day: Int, other: Int) {
+  require are_alike(closures, day, other)
+  claim every junction: Int {
+    has_route(town, closures, day, junction) == has_route(town, closures, other, junction)
+  }
+}
+
 // Reopening streets takes no route away.
 pub proof fn routes_survive(town: Town, more: [Closure], fewer: [Closure], day: Int) {
   require every street: Int {

@@ -1,6 +1,6 @@
 // Moving jobs by a number of days: which ones to move together, and how far.
 import ./calendar { Day }
-import ./permits { Closure, Request }
+import ./permits { Closure, Request, changes }
 
 // The sets of two or more jobs that overlap, directly or through each other. A long job ties
 // together all that happen during it, so the sets that remain without the longer jobs count too.
@@ -22,11 +22,6 @@ pub fn overlapping_groups(dates: [Closure?]) -> List<List<Size>> {
   }
 
   Set.of(groups.filter(group => group.size > 1)).keys()
-}
-
-// The days on which a street closes or reopens.
-fn changes(closures: [Closure]) -> List<Int> {
-  closures.flat_map(closure => [Int(closure.first), closure.last + 1])
 }
 
 // A job, and the start that its shifts are counted from.
