@@ -4,9 +4,10 @@ import ./model
 import ./office { old_dates }
 import ./permits { Permit, Request }
 import ./planner { default_rounds }
-import ./samples { closed_in_march, march, millbrook, weekday_crew }
+import ./samples { closed_in_march, march, millbrook, off_in_march, weekday_crew }
 import ./samples { hill_road, hospital_road, mill_bridge, north_bridge, quarry_lane }
 import ./town { Street }
+import ./workdays { Calendar }
 
 fn in_march(street: Size, days: Int, earliest: Int, latest: Int) -> Request {
   Request { id: "R", street, days, earliest: march(earliest), latest: march(latest) }
@@ -206,6 +207,35 @@ test "every rule holds for jobs with calendars, alone and in groups" {
   for _ in 0..100 {
     docket = with_calendars(edit rng, draw_patient_docket(edit rng), march(1), 150)
     model.expect_every_rule(docket, find_dates(docket, old_dates(docket), rng.below(20)))
+  }
+}
+
+// Seven single days off in each of these years, and perhaps a fortnight in each winter.
+fn draw_holidays(edit rng: random.Rng, years: Int) -> Frozen<Calendar> {
+  var days_off =
+    List.filled_by(7 * years, at => 52 * at + rng.below(52)).map(day => off_in_march(day, day))
+  if rng.chance(0.7) { return weekday_crew(days_off, max_idle_days: 4) }
+  days_off.append(List.filled_by(years, year => off_in_march(365 * year + 294, 365 * year + 307)))
+  weekday_crew(days_off, max_idle_days: 20)
+}
+
+test "jobs that are cheapest beyond the last holiday are planned in time, however far that is" {
+  set_time_limit(120s)
+  var rng = random.new(13)
+  for _ in 0..60 {
+    crews = List.filled_by(2, _ => draw_holidays(edit rng, rng.between(1, [5, 60][rng.below(2)])))
+    streets = List.filled_by(rng.between(1, 3), _ => rng.below(8))
+    requests = List.filled_by(rng.between(4, 10), _ => Request {
+      ..with_no_deadline(streets[rng.below(streets.size)], 5 * rng.between(1, 24), 1),
+      calendar: if rng.chance(0.9) { crews[rng.below(5) / 4] } else { none },
+    })
+
+    docket = Docket { ..millbrook(), weekly_detour_limit: 20_000, issued: [], requests }
+    dates = find_dates(docket, old_dates(docket), rounds: 40)
+
+    // Taking turns, a job needs less than twice its days, and the longest wait.
+    all_done = march(1) + requests.sum(request => 2 * request.days + 56)
+    expect dates.all(granted => granted is some(closure) and closure.last <= all_done)
   }
 }
 
