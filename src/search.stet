@@ -88,7 +88,8 @@ fn Search.move_to_cheapest(edit self, job: Size) {
 
 // Starts these jobs earlier by the same number of days, as far as it can at no more cost. Jobs that
 // overlap are often cheaper together, so that none of them would gain by going alone.
-fn Search.bring_forward(edit self, group: [Size]) {
+// Unless it's thorough, it passes over the shifts that are only of interest for their days off.
+fn Search.bring_forward(edit self, group: [Size], is_thorough: Bool) {
   var movers = List<Mover>(), least_wait = Int.max_value()
   for job in group {
     request = @docket.requests[job]
@@ -101,14 +102,14 @@ fn Search.bring_forward(edit self, group: [Size]) {
 
   for job in group { @dates[job] = none }
   others = @docket.closures_with(@dates)
-
-  // Until the waits are limited, a group may lie beyond centuries of days off, and the shifts near
-  // those aren't worth their time.
-  shapes = if @reach == :whole_window { Shapes {} } else { Shapes(movers, -least_wait, -1) }
+  shapes = if is_thorough { Shapes(movers, -least_wait, -1) } else { Shapes {} }
   closures =
     earliest_dates(movers, shapes, least_wait, others, @docket.weekly_detour_limit, edit @meter)
   for at, job in group { @dates[job] = closures[at] }
 }
+
+// Nearly every docket settles within this many passes.
+const quick_passes = 10
 
 // Moves one job or one group at a time until none can do better, and no job that's left out can get
 // in. It also stops if the moves go round in a circle.
@@ -116,7 +117,12 @@ fn Search.settle(edit self) {
   var seen = Set<Dates>()
   while seen.add(@dates) {
     for job in 0..@dates.size { @move_to_cheapest(job) }
-    for group in shifts.overlapping_groups(@dates) { @bring_forward(group) }
+
+    // Until the waits are limited, a group may lie beyond centuries of days off, which are slow to
+    // look through. But its only dates as cheap as its own may be among them, or just after the
+    // last. Without those it would creep back from the year 9999, by a few weeks in each pass.
+    is_thorough = @reach != :whole_window or seen.size > quick_passes
+    for group in shifts.overlapping_groups(@dates) { @bring_forward(group, is_thorough) }
   }
 }
 
