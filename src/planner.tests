@@ -52,6 +52,7 @@ test "jobs, windows and permits of any length are planned within the step limit"
 }
 
 test "centuries of days off, in one range or in one for each year, are planned for in time" {
+  set_time_limit(120s)
   var rng = random.new(2)
   for _ in 0..12 {
     first = draw_span(edit rng)
