@@ -153,8 +153,8 @@ fn judged_output(docket: Docket, rounds: Int) -> Text {
   }
 
   dates = printed_dates(docket, outcome.stdout)
-  expect outcome
-    == CommandResult { stdout: expected_report(docket, dates), stderr: expected_warnings(docket) }
+  (stdout, stderr) = (expected_report(docket, dates), expected_warnings(docket, dates))
+  expect outcome == CommandResult { stdout, stderr }
   model.expect_every_rule(docket, dates)
   outcome.stdout + outcome.stderr
 }
@@ -239,6 +239,13 @@ test "all that's printed is the model's, on dockets with urgent jobs" with scena
   )
 
   for part in [
+    " instead of ",
+    "has no dates: it's longer than its window",
+    "has no dates: its window has too few working days",
+    "has no dates: any dates leave the street idle too long",
+    "has no dates: closing this street alone",
+    "has no dates: any dates cut off a neighborhood",
+    "has no dates: any dates that keep the routes open",
     "Placed only by the new version:\n",
     "Placed only by the old version:\n",
     "along with other closures",

@@ -95,7 +95,7 @@ pub fn expected_cut_off(docket: Docket) -> Text? {
 }
 
 // What standard error gets beside a report.
-pub fn expected_warnings(docket: Docket) -> Text {
+pub fn expected_warnings(docket: Docket, dates: Dates) -> Text {
   var lines = ""
   for day in permit_days(docket) {
     if cut_off_text(docket, day) is some(text) and cut_off_text(docket, day - 1) != text {
@@ -103,11 +103,25 @@ pub fn expected_warnings(docket: Docket) -> Text {
     }
   }
 
+  for job, request in docket.requests {
+    if not request.is_urgent { continue }
+    lead = "closures: warning: urgent job {request.id}"
+    if dates[job] is some(closure) {
+      allowed = days_of(request.window()).filter(day => model.dates_from(request, day) is not none)
+      if closure.first > allowed[0] {
+        lines.add("{lead} starts on {iso_date(closure.first)} instead of {iso_date(allowed[0])}\n")
+      }
+    } else {
+      lines.add("{lead} has no dates: {reason(docket, dates, job)}\n")
+    }
+  }
+
   lines
 }
 
 // Why a job that's left out can't go beside the closures that stand.
-fn reason(docket: Docket, closures: [Closure], request: Request) -> Text {
+fn reason(docket: Docket, dates: Dates, job: Size) -> Text {
+  request = docket.requests[job]
   if request.latest - request.earliest + 1 < request.days { return "it's longer than its window" }
   if model.working_days(request.calendar, request.earliest, request.latest) < request.days {
     return "its window has too few working days"
@@ -121,7 +135,9 @@ fn reason(docket: Docket, closures: [Closure], request: Request) -> Text {
     return "closing this street alone cuts off a neighborhood"
   }
 
-  if model.cheapest(docket.town, Int.max_value(), closures, request) is none {
+  // An urgent job only had to fit beside the urgent ones before it.
+  rivals = if request.is_urgent { model.urgent_dates(docket)[..job] } else { dates[..] }
+  if model.cheapest(docket.town, Int.max_value(), standing(docket, rivals), request) is none {
     "any dates cut off a neighborhood, along with other closures"
   } else {
     "any dates that keep the routes open exceed the weekly limit"
@@ -235,9 +251,7 @@ pub fn expected_report(docket: Docket, dates: Dates) -> Text {
       continue
     }
 
-    // An urgent job only had to fit beside the urgent ones before it.
-    rivals = if request.is_urgent { model.urgent_dates(docket)[..job] } else { dates[..] }
-    why = reason(docket, standing(docket, rivals), request)
+    why = reason(docket, dates, job)
     if old_dates[job] is some(closure) {
       only_old.lines.push("{cells(docket, request.id, closure)}|{why}")
     } else {
