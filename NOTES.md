@@ -32,6 +32,8 @@
 12. If no request is urgent, urgency changes nothing in the dates or the report.
 13. When a report is printed, every cut-off by the issued permits is warned of, with its neighborhoods
     and permits.
+14. An urgent job gets a warning exactly when it has no dates, or starts later than its window and its
+    calendar would allow.
 
 ## Other rules
 - The old module's "free week" is one in which no other permit holds the same street. It also refuses
@@ -44,7 +46,6 @@
 - If the issued permits cut off a neighborhood outside history, rules 1 and 3 can't both hold. So no
   dates are proposed, and the message names the first such day outside history, with no warning.
 - A request that gets no dates still counts toward where history ends.
-- The warnings come after the report, and only if the report was written.
 - To choose the permits that a message names, that day's closed streets are taken in the order of
   `streets`. Each is set aside if reopening it, along with those already set aside, leaves the same
   neighborhoods cut off. Every permit in force on the rest is named, in the order of `issued`.

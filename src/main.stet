@@ -45,6 +45,9 @@ fn explain(docket: Docket, cut: planner.AlreadyCutOff) -> Text {
 }
 
 fn run(options: Options) {
+  // The warnings follow the report, and only if it was written.
+  claim before Log.line(_) { io.write_stdout returned _ }
+
   source = io.reader_or_stdin(options.file.path()).read_all() catch e {
     fail Failure { exit_code: 2, message: "{e}" }
   }

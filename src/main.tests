@@ -1295,6 +1295,15 @@ test "warnings for urgent jobs follow those for cut-offs, and other jobs get non
   })
 }
 
+test "an urgent job's id is given whole, and can't forge a warning" with scenarios {
+  long = "x".repeat(2000)
+  job = urgent(request("{long}\\nforged", "Hill Road", 2, "2027-03-01", "2027-03-01"))
+  with_tool(() => {
+    expect run_command("-", input: millbrook_with([], [job])).stderr
+      == "closures: warning: urgent job {long}\\x0aforged has no dates: it's longer than its window\n"
+  })
+}
+
 test "an urgent that isn't true or false exits with 2" with scenarios {
   leak = urgent(request("leak", "Hill Road", 3, "2027-03-04", "2027-03-21"), each(`"yes"`, "null"))
   with_tool(() => {

@@ -54,6 +54,11 @@ fn dates_worth_trying(request: Request, shapes: Shapes, others: [Closure]) -> Li
     .filter_map(shift => request.closure_from(start + shift))
 }
 
+// The first dates that the job's window and its calendar allow, whatever else is closed.
+pub fn first_allowed(request: Request) -> Closure? {
+  dates_worth_trying(request, shapes_of(request), []).first()
+}
+
 // What the job adds to the detours if it gets these dates. That's none if it would cut off a
 // neighborhood, or add to a week that then exceeds the limit.
 pub fn Openings.added_meters(self, edit meter: Meter, closure: Closure) -> i128? {

@@ -106,6 +106,8 @@ test "with a calendar too, the starts that are skipped are never the best" {
     var openings = Openings(request, shapes_of(request), others, limit)
     expect openings.cheapest(edit meter) == model.cheapest(town, limit, others, request)
     if openings.has_any(edit meter) { placed += 1 }
+    expect first_allowed(request)
+      == model.days_of(request.window()).filter_map(day => model.dates_from(request, day)).first()
 
     openings.limit_wait(edit meter)
     expect openings.cheapest(edit meter) == model.cheapest(town, limit, others, request, 56)
@@ -161,6 +163,7 @@ test "the first dates that fit are found for a job of years, between long shutdo
     found = openings.first_fit(edit meter)
     openings.choices = model.days_of(request.window()).filter_map(day => request.closure_from(day))
     expect found == openings.first_fit(edit meter)
+    expect first_allowed(request) == openings.choices.first()
     if found is not none { placed += 1 }
   }
 

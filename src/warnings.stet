@@ -1,7 +1,10 @@
 // What a clerk has to be told beside the report, and could miss in it.
 import ./calendar { date_text }
 import ./cut_offs { CutOff, cut_offs }
+import ./detours { Meter }
+import ./openings { first_allowed }
 import ./permits { Docket }
+import ./refusals { refusal }
 import ./report { neighborhood_names }
 import ./schedule { Schedule }
 
@@ -11,7 +14,27 @@ pub fn cut_off_text(docket: Docket, cut: CutOff) -> Text {
   "on {date_text(cut.day)}, the issued permits ({ids}) already cut off {names}"
 }
 
-// There's no Schedule if a cut-off is outside history, so all of these are in it.
+// What's wrong if the job has no dates, or starts later than its window and its calendar allow.
+fn setback(schedule: Schedule, job: Size, edit meter: Meter) -> Text? {
+  closure =
+    schedule.dates[job] else return "has no dates: {refusal(schedule, job, edit meter).text}"
+  soonest =
+    first_allowed(schedule.docket.requests[job]) else panic("the job's own dates are allowed")
+  if closure.first == soonest.first { return none }
+  "starts on {date_text(closure.first)} instead of {date_text(soonest.first)}"
+}
+
 pub fn warnings(schedule: Schedule) -> List<Text> {
-  cut_offs(schedule.docket).map(cut => cut_off_text(schedule.docket, cut))
+  docket = schedule.docket
+
+  // There's no Schedule if a cut-off is outside history, so all of these are in it.
+  var lines = cut_offs(docket).map(cut => cut_off_text(docket, cut))
+  var meter = Meter(docket.town)
+  for job, request in docket.requests {
+    if request.is_urgent and setback(schedule, job, edit meter) is some(text) {
+      lines.push("urgent job {request.id} {text}")
+    }
+  }
+
+  lines
 }
