@@ -458,13 +458,55 @@ test "history ends with the Sunday before the first request's week" with scenari
   })
 }
 
-test "any request sets where history ends, and with none there's no history" with scenarios {
+test "any request sets where history ends" with scenarios {
   too_long = request("late", "High Street", 9, "2020-06-07", "2020-06-07")
   with_tool(() => {
     expect run_command("-", input: millbrook_with(expired_permits(), [deck(), too_long]))
       == failure(1, expired_cut_off)
-    expect run_command("-", input: millbrook_with(expired_permits(), []))
-      == failure(1, expired_cut_off)
+  })
+}
+
+test "a file still works once its last request is issued" with scenarios {
+  issued = [permit("P1", "Orchard Close", "2020-06-01", "2020-06-02")]
+  stdout = """
+    Proposed dates: none
+
+    Issued permits, unchanged:
+    Permit  Street         First day   Last day
+    P1      Orchard Close  2020-06-01  2020-06-02
+
+    Weekly detours in meters, with a limit of 6000:
+    Week of     Issued only  New version  Old version  Old version cuts off
+    2020-06-01     no route     no route     no route  Orchards
+
+    Placed only by the new version: none
+
+    Placed only by the old version: none
+
+    Placed by neither: none
+
+    """
+  with_tool(() => {
+    expect run_command("-", input: millbrook_with(issued, []))
+      == CommandResult { stdout, stderr: "closures: warning: {expired_cut_off}\n" }
+  })
+}
+
+test "with no requests, even the first and last days there are count as history" with scenarios {
+  day = each("0001-01-01", "9999-12-31")
+  input = millbrook_with([permit("P1", "Orchard Close", day, day)], [])
+  stderr = "closures: warning: on {day}, the issued permits (P1) already cut off Orchards\n"
+  with_tool(() => {
+    outcome = run_command("-", input: input)
+    expect outcome.exit_code == 0 and outcome.stderr == stderr
+  })
+}
+
+test "with no requests, a neighborhood that never has a route still exits with 1" with scenarios {
+  island = millbrook_with(expired_permits(), []).replace(`"from": "Summit"`, `"from": "Island"`)
+  with_tool(() => {
+    expect run_command("-", input: island)
+      == failure(1, "there's no route to the hospital from Orchards, even with every street open")
   })
 }
 
