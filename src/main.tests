@@ -8,6 +8,8 @@ import ./model
 import ./model_report { expect_fair_blame, expected_cut_off, expected_report, expected_warnings }
 import ./model_report { printed_dates }
 import ./office { Office, StreetMap }
+import ./permits { Request }
+import ./samples { march }
 
 const millbrook: [u8] = embed "../examples/millbrook.json"
 const millbrook_report: Str = embed "../examples/millbrook.txt"
@@ -258,13 +260,21 @@ test "all that's printed is the model's, on dockets with urgent jobs" with scena
 }
 
 test "the permits that are blamed are enough, and none of their streets is spare" with scenarios {
+  set_time_limit(120s)
   var rng = random.new(2), outputs = List<Text>()
   with_tool(
     () => for _ in 0..200 {
-      outputs.push(judged_output(draw_blocked_docket(edit rng), 0))
+      // With no requests the cut-offs get warnings, and with this one they stop the run.
+      docket = draw_blocked_docket(edit rng)
+      job = Request { id: "R", street: 0, days: 1, earliest: march(1), latest: march(1) }
+      outputs.push(judged_output(docket, 0))
+      outputs.push(judged_output(Docket { ..docket, requests: [job] }, 0))
     }
   )
-  expect outputs.count(output => output.contains("already cut off")) >= 100
+
+  for part in ["closures: warning: on", "closures: on"] {
+    expect outputs.count(output => output.contains(part)) >= 100
+  }
 }
 
 test "only a cut-off outside history stops the report" with scenarios {

@@ -53,8 +53,7 @@ fn week_number(day: Int) -> Int { (day + 3).floor_div(7) }
 
 // Whether every request's window opens in a later week.
 pub fn is_history(docket: Docket, day: Int) -> Bool {
-  docket.requests.size > 0
-    and docket.requests.all(request => week_number(day) < week_number(request.earliest))
+  docket.requests.all(request => week_number(day) < week_number(request.earliest))
 }
 
 pub fn iso_date(day: Int) -> Text { time.Date.from_day_number(day).text() }

@@ -55,6 +55,11 @@ pub fn plan(docket: Docket, old_dates: Dates, rounds: Size = default_rounds) -> 
     docket.is_history(day) or all_have_routes(docket.town, docket.closures_with([]), day)
   }
 
+  // With nothing to schedule, no permit can stop the run.
+  claim if docket.requests.is_empty() and all_have_routes(docket.town, [], before_any_work) {
+    not fails AlreadyCutOff { .. }
+  }
+
   claim if fails AlreadyCutOff { day, neighborhoods } {
     if all_have_routes(docket.town, [], before_any_work) {
       issued = docket.closures_with([])
