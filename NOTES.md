@@ -9,7 +9,7 @@
 ## Rules that must always hold
 1. Every listed neighborhood has an open route to the hospital on every day that isn't history, and
    no new job has a day in history. History is the days before the Monday of the week that holds the
-   first `earliest` of any request. With no requests, no day is history.
+   first `earliest` of any request. With no requests, every day is history.
 2. A job that gets dates gets one unbroken closure, on its own street and inside its window. It holds
    exactly the job's number of working days, begins and ends on one, and never has more idle days in
    a row than the job's calendar allows. An idle day counts as closed in every other rule.

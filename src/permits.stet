@@ -50,16 +50,16 @@ pub data Docket {
   requests: List<Request>,
 }
 
-// History is the days before the week in which the first window opens, if there is one.
+// History is the days before the week in which the first window opens. With none, it's every day.
 pub spec fn Docket.is_history(self, day: Int) -> Bool {
-  @requests.size > 0 and every request in @requests { day < monday_of(request.earliest) }
+  every request in @requests { day < monday_of(request.earliest) }
 }
 
 // The first day that isn't history.
-pub fn Docket.history_end(self) -> Day {
+pub fn Docket.history_end(self) -> Int {
   claim every day: Day { @is_history(day) == (day < result) }
 
-  @requests.map(request => monday_of(request.earliest)).min() else calendar.first_day
+  @requests.map(request => Int(monday_of(request.earliest))).min() else (calendar.last_day + 1)
 }
 
 pub fn Docket.names_a_calendar(self) -> Bool {

@@ -50,14 +50,16 @@ pub fn plan(docket: Docket, old_dates: Dates, rounds: Size = default_rounds) -> 
     }
   }
 
-  // It blames the issued permits exactly when they're at fault, and says when and for whom.
-  claim (fails AlreadyCutOff { .. }) == not every day: Day {
-    docket.is_history(day) or all_have_routes(docket.town, docket.closures_with([]), day)
-  }
+  // It blames the map or the issued permits exactly when they're at fault, and says when and for
+  // whom.
+  claim (fails AlreadyCutOff { .. })
+    == not (all_have_routes(docket.town, [], before_any_work) and every day: Day {
+      docket.is_history(day) or all_have_routes(docket.town, docket.closures_with([]), day)
+    })
 
   // With nothing to schedule, no permit can stop the run.
   claim if docket.requests.is_empty() and all_have_routes(docket.town, [], before_any_work) {
-    not fails AlreadyCutOff { .. }
+    never fails AlreadyCutOff { .. }
   }
 
   claim if fails AlreadyCutOff { day, neighborhoods } {

@@ -2,7 +2,7 @@
 // its answer is checked here, and the claims say that no Schedule can skip the check.
 import ./calendar { Day }
 import ./permits { Closure, Dates, Docket, Request }
-import ./routes { all_have_routes }
+import ./routes { all_have_routes, before_any_work }
 
 pub type Schedule { pub readonly docket: Docket, pub readonly dates: Dates }
   claim are_whole_jobs(@docket.requests, @dates)
@@ -25,11 +25,11 @@ spec fn are_whole_jobs(requests: [Request], dates: [Closure?]) -> Bool {
   }
 }
 
-// Every neighborhood can reach the hospital on every day that isn't history, with the issued
-// permits where they are.
+// Every neighborhood can reach the hospital with every street open, and on every day that isn't
+// history, with the issued permits where they are.
 spec fn keeps_routes_open(docket: Docket, dates: [Closure?]) -> Bool {
   closures = docket.issued.map(permit => permit.closure) + dates.filter_map(granted => granted)
-  every day: Day {
+  all_have_routes(docket.town, [], before_any_work) and every day: Day {
     docket.is_history(day) or all_have_routes(docket.town, closures, day)
   }
 }
