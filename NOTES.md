@@ -1,10 +1,7 @@
 # Notes
 
 ## Open questions
-- Should an ordinary request be able to stop the whole run, urgent jobs included? Any request's window
-  sets where history ends. So an ordinary one that opens early can turn an old cut-off by the issued
-  permits from a warning into exit code 1, and then nothing gets dates. Rules 1 and 11 clash there,
-  and rule 1 is kept.
+None.
 
 ## Rules that must always hold
 1. Every listed neighborhood has an open route to the hospital on every day that isn't history, and
@@ -43,8 +40,9 @@
   meters from each neighborhood to the hospital, added up over the days from Monday to Sunday. Every
   neighborhood counts the same, whatever its size.
 - Every street runs both ways between two junctions, and a job closes the whole of one street.
-- If the issued permits cut off a neighborhood outside history, rules 1 and 3 can't both hold. So no
-  dates are proposed, and the message names the first such day outside history, with no warning.
+- If the issued permits cut off a neighborhood outside history, rules 1 and 3 can't both hold. Open
+  routes come first, so no dates are proposed, even for urgent jobs. The message names the first such
+  day outside history, with no warning. The clerk corrects the permit or moves `earliest`.
 - A request that gets no dates still counts toward where history ends.
 - To choose the permits that a message names, that day's closed streets are taken in the order of
   `streets`. Each is set aside if reopening it, along with those already set aside, leaves the same
