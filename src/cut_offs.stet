@@ -64,7 +64,7 @@ pub fn cut_offs(docket: Docket) -> List<CutOff> {
       cuts[i - 1].day < cuts[i].day and not cuts[i - 1].names_the_same(cuts[i])
     }
 
-    day = Day.of(change) else continue
+    day = Day.of(change) else continue  // A permit may end on the last day there is.
     spec before = cuts
 
     // A permit has no gaps, so if the latest names the same permits, it lasted until now.
