@@ -106,7 +106,6 @@ proof fn stays_covered(cuts: [CutOff], docket: Docket, issued: [Closure], since:
   require since <= day, is_covered(cuts, docket, issued, since), are_alike(issued, since, day)
   claim is_covered(cuts, docket, issued, day)
 
-  same_routes(docket.town, issued, since, day)
   prove every cut in cuts {
     if cut.holds_on(docket, issued, since) { cut.holds_on(docket, issued, day) }
   } by {
