@@ -1,9 +1,7 @@
 // Random dockets for testing the whole command. They're crowded, so that most have jobs that share
 // a street or get in each other's way, and all their names differ, so that a mix-up shows.
-import json
 import random { Rng }
 import ./calendar { first_day, last_day }
-import ./model { iso_date }
 import ./permits { Closure, Docket, Permit, Request }
 import ./samples { march }
 import ./town { Neighborhood, Street, Town }
@@ -140,81 +138,4 @@ pub fn draw_docket_with_long_history(edit rng: Rng) -> Docket {
 
   request = Request { id: "R", street: 0, days: 1, earliest: start + 30, latest: start + 32 }
   Docket { town, weekly_detour_limit: u64(rng.below(40)), issued, requests: [request] }
-}
-
-fn json_object(fields: [(Str, Text)]) -> Text {
-  "\{{fields.map(((name, value)) => "{json.quote(name)}: {value}").join(", ")}}"
-}
-
-fn json_list(items: [Text]) -> Text { "[{items.join(", ")}]" }
-fn json_junction(junction: Size) -> Text { json.quote("J{junction}") }
-fn json_date(day: Int) -> Text { json.quote(iso_date(day)) }
-
-fn json_calendar(crew: Calendar) -> Text {
-  names = ["Mon", "Tue", "Wed", "Thu", "Fri", "Sat", "Sun"]
-  days_off = crew.days_off.map(off => json_object([
-    ("first_day", json_date(off.first)),
-    ("last_day", json_date(off.last)),
-  ]))
-
-  json_object([
-    ("name", json.quote(crew.name)),
-    ("weekdays", json_list(crew.weekdays.map(weekday => json.quote(names[Int(weekday)])))),
-    ("days_off", json_list(days_off)),
-    ("max_idle_days", "{crew.max_idle_days}"),
-  ])
-}
-
-// The input file for a docket, written as README.md describes it.
-pub fn docket_json(docket: Docket) -> Text {
-  town = docket.town
-  streets = town.streets.map(street => json_object([
-    ("name", json.quote(street.name)),
-    ("from", json_junction(street.from)),
-    ("to", json_junction(street.to)),
-    ("meters", "{street.meters}"),
-  ]))
-
-  neighborhoods = town.neighborhoods.map(neighborhood => json_object([
-    ("name", json.quote(neighborhood.name)),
-    ("junction", json_junction(neighborhood.junction)),
-  ]))
-
-  issued = docket.issued.map(permit => json_object([
-    ("id", json.quote(permit.id)),
-    ("street", json.quote(town.streets[permit.closure.street].name)),
-    ("first_day", json_date(permit.closure.first)),
-    ("last_day", json_date(permit.closure.last)),
-  ]))
-
-  var requests = List<Text>(), calendars = List<Text>()
-  for request in docket.requests {
-    var fields: List<(Str, Text)> = [
-      ("id", json.quote(request.id)),
-      ("street", json.quote(town.streets[request.street].name)),
-      ("days", "{request.days}"),
-      ("earliest", json_date(request.earliest)),
-      ("latest", json_date(request.latest)),
-    ]
-
-    if request.calendar is some(crew) {
-      fields.push(("calendar", json.quote(crew.name)))
-      _ = calendars.push_unique(json_calendar(crew))
-    }
-
-    if request.is_urgent { fields.push(("urgent", "true")) }
-    requests.push(json_object(fields))
-  }
-
-  var fields: List<(Str, Text)> = [
-    ("hospital", json_junction(town.hospital)),
-    ("weekly_detour_limit", "{docket.weekly_detour_limit}"),
-    ("streets", json_list(streets)),
-    ("neighborhoods", json_list(neighborhoods)),
-    ("issued", json_list(issued)),
-    ("requests", json_list(requests)),
-  ]
-
-  if not calendars.is_empty() { fields.push(("calendars", json_list(calendars))) }
-  json_object(fields)
 }

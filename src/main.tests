@@ -2,8 +2,9 @@
 import random
 import sim
 import server/scenarios { CommandResult, run_command }
-import ./drawn { docket_json, draw_blocked_docket, draw_docket, draw_docket_with_history }
+import ./drawn { draw_blocked_docket, draw_docket, draw_docket_with_history }
 import ./drawn { draw_docket_with_calendars, draw_docket_with_long_history, with_urgent_jobs }
+import ./input_file { docket_json }
 import ./model
 import ./model_report { expect_fair_blame, expected_cut_off, expected_report, expected_warnings }
 import ./model_report { printed_dates }
