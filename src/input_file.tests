@@ -1,5 +1,6 @@
 // Writes the input file for a docket, as README.md describes it. These types are apart from
-// input.stet's and have none of its rules, so a test can change a field to something that's refused.
+// input.stet's and have none of its rules, so a test can change a field to something that's
+// refused.
 import json { Json, RawJson }
 import ./model { iso_date }
 import ./permits { Docket }

@@ -1,21 +1,12 @@
 // These tests run the real main on a simulated machine.
-import random
 import sim
 import server/scenarios { CommandResult, run_command }
-import ./drawn { draw_blocked_docket, draw_docket, draw_docket_with_history }
-import ./drawn { draw_docket_with_calendars, draw_docket_with_long_history, with_urgent_jobs }
-import ./input_file { docket_json }
-import ./model
-import ./model_report { expect_fair_blame, expected_cut_off, expected_report, expected_warnings }
-import ./model_report { printed_dates }
 import ./office { Office, StreetMap }
-import ./permits { Request }
-import ./samples { march }
 
 const millbrook: [u8] = embed "../examples/millbrook.json"
 const millbrook_report: Str = embed "../examples/millbrook.txt"
 
-fn with_tool(scene: fn()) {
+pub fn with_tool(scene: fn()) {
   scenarios.run(main, autostart: false, files: [("millbrook.json", millbrook)], scene)
 }
 
@@ -27,7 +18,7 @@ test "the example is read from a file or from standard input" with scenarios {
   })
 }
 
-fn failure(exit_code: u8, message: Str) -> CommandResult {
+pub fn failure(exit_code: u8, message: Str) -> CommandResult {
   CommandResult { exit_code, stderr: "closures: {message}\n" }
 }
 
@@ -144,163 +135,6 @@ test "--rounds sets how hard the search tries" with scenarios {
     expect not run_command("--rounds 0 -", input: tight).stdout.contains(placed)
     expect run_command("--rounds -1 -", input: tight).exit_code == 2
   })
-}
-
-// Runs the command on a docket, and judges all that it prints by the model. Returns that text.
-fn judged_output(docket: Docket, rounds: Int) -> Text {
-  outcome = run_command("--rounds {rounds} -", input: docket_json(docket))
-  for line in outcome.stderr.lines() { expect_fair_blame(docket, line) }
-  if expected_cut_off(docket) is some(message) {
-    expect outcome == failure(1, message)
-    return outcome.stderr
-  }
-
-  dates = printed_dates(docket, outcome.stdout)
-  (stdout, stderr) = (expected_report(docket, dates), expected_warnings(docket, dates))
-  expect outcome == CommandResult { stdout, stderr }
-  model.expect_every_rule(docket, dates)
-  outcome.stdout + outcome.stderr
-}
-
-// A few rounds leave the search unfinished, and the rules have to hold all the same.
-type FewRounds = Int where 0 <= it <= 20
-
-test "all that's printed is the model's, on any drawn docket" (seed: Int, rounds: FewRounds)
-    with scenarios {
-  var rng = random.new(seed)
-  docket = draw_docket(edit rng)
-  with_tool(() => { _ = judged_output(docket, rounds) })
-}
-
-test "all that's printed is the model's, on dockets that reach each part of it" with scenarios {
-  set_time_limit(120s)
-  var rng = random.new(1), outputs = List<Text>()
-  with_tool(
-    () => for _ in 0..400 {
-      outputs.push(judged_output(draw_docket(edit rng), rounds: rng.below(5)))
-    }
-  )
-
-  for part in [
-    "even with every street open",
-    "already cut off",
-    "Proposed dates: none",
-    "Placed only by the new version:\n",
-    "Placed only by the old version:\n",
-    "(over)",
-    "  no route",
-    "longer than its window",
-    "this street alone",
-    "along with other closures",
-    "exceed the weekly limit",
-    "0001-01-01",
-    "9999-12-27",
-  ] {
-    expect outputs.count(output => output.contains(part)) >= 5
-  }
-}
-
-test "all that's printed is the model's, on dockets with calendars" with scenarios {
-  set_time_limit(120s)
-  var rng = random.new(4), outputs = List<Text>()
-  with_tool(
-    () => for _ in 0..400 {
-      outputs.push(judged_output(draw_docket_with_calendars(edit rng), rounds: rng.below(5)))
-    }
-  )
-
-  for part in [
-    "Idle days",
-    "Too few working days in the old version:\n",
-    "Too few working days in the old version: none",
-    "longer than its window",
-    "has too few working days",
-    "idle too long",
-    "this street alone",
-    "along with other closures",
-    "exceed the weekly limit",
-    "0001-01-01",
-    "9999-12-27",
-  ] {
-    expect outputs.count(output => output.contains(part)) >= 5
-  }
-}
-
-test "all that's printed is the model's, on dockets with urgent jobs" with scenarios {
-  set_time_limit(120s)
-  var rng = random.new(5), outputs = List<Text>()
-  with_tool(
-    () => for _ in 0..400 {
-      docket = if rng.chance(0.5) {
-        draw_docket(edit rng)
-      } else {
-        draw_docket_with_calendars(edit rng)
-      }
-
-      outputs.push(judged_output(with_urgent_jobs(edit rng, docket), rounds: rng.below(5)))
-    }
-  )
-
-  for part in [
-    " instead of ",
-    "has no dates: it's longer than its window",
-    "has no dates: its window has too few working days",
-    "has no dates: any dates leave the street idle too long",
-    "has no dates: closing this street alone",
-    "has no dates: any dates cut off a neighborhood",
-    "has no dates: any dates that keep the routes open",
-    "Placed only by the new version:\n",
-    "Placed only by the old version:\n",
-    "along with other closures",
-    "exceed the weekly limit",
-    "0001-01-01",
-    "9999-12-27",
-  ] {
-    expect outputs.count(output => output.contains(part)) >= 5
-  }
-}
-
-test "the permits that are blamed are enough, and none of their streets is spare" with scenarios {
-  set_time_limit(120s)
-  var rng = random.new(2), outputs = List<Text>()
-  with_tool(
-    () => for _ in 0..200 {
-      // With no requests the cut-offs get warnings, and with this one they stop the run.
-      docket = draw_blocked_docket(edit rng)
-      job = Request { id: "R", street: 0, days: 1, earliest: march(1), latest: march(1) }
-      outputs.push(judged_output(docket, 0))
-      outputs.push(judged_output(Docket { ..docket, requests: [job] }, 0))
-    }
-  )
-
-  for part in ["closures: warning: on", "closures: on"] {
-    expect outputs.count(output => output.contains(part)) >= 100
-  }
-}
-
-test "only a cut-off outside history stops the report" with scenarios {
-  var rng = random.new(3), outputs = List<Text>()
-  with_tool(
-    () => for _ in 0..300 {
-      outputs.push(judged_output(draw_docket_with_history(edit rng), 2))
-    }
-  )
-
-  for part in ["warning: on", "closures: on 2027-03-08", "even with every street open"] {
-    expect outputs.count(output => output.contains(part)) >= 5
-  }
-}
-
-test "every cut-off in history is warned of, as they come, change and go" with scenarios {
-  set_time_limit(120s)
-  var rng = random.new(6), outputs = List<Text>()
-  with_tool(
-    () => for _ in 0..200 {
-      outputs.push(judged_output(draw_docket_with_long_history(edit rng), 0))
-    }
-  )
-
-  expect outputs.count(output => output.count("warning: on") >= 4) >= 50
 }
 
 fn deck() -> Text {
