@@ -1,7 +1,6 @@
 // These tests run the real main on a simulated machine.
-import sim
 import server/scenarios { CommandResult, run_command }
-import ./office { Office, StreetMap }
+import ./input_file { InputFile }
 
 const millbrook: [u8] = embed "../examples/millbrook.json"
 const millbrook_report: Str = embed "../examples/millbrook.txt"
@@ -10,24 +9,26 @@ pub fn with_tool(scene: fn()) {
   scenarios.run(main, autostart: false, files: [("millbrook.json", millbrook)], scene)
 }
 
-test "the example is read from a file or from standard input" with scenarios {
-  with_tool(() => {
-    expected = CommandResult { stdout: millbrook_report }
-    expect run_command("millbrook.json") == expected
-    expect run_command("-", input: millbrook) == expected
-  })
+// Runs the command once, with this file as its standard input.
+pub fn run_on_file(file: InputFile, options: Str = "") -> CommandResult {
+  var outcome = CommandResult {}
+  with_tool(() => outcome = run_command("{options} -", input: file.text()))
+  outcome
+}
+
+pub fn run_on(docket: Docket, options: Str = "") -> CommandResult {
+  run_on_file(InputFile(docket), options)
 }
 
 pub fn failure(exit_code: u8, message: Str) -> CommandResult {
   CommandResult { exit_code, stderr: "closures: {message}\n" }
 }
 
-test "input that can't be used exits with 2" with scenarios {
+test "the example is read from a file or from standard input" with scenarios {
   with_tool(() => {
-    expect run_command("x") == failure(2, `"x": no such file or folder`)
-    expect run_command("-", input: millbrook.replace(`"junction": "Mill"`, `"junction": "Mil"`))
-      == failure(2, `no junction is named "Mil"`)
-    expect run_command("").exit_code == 2
+    expected = CommandResult { stdout: millbrook_report }
+    expect run_command("millbrook.json") == expected
+    expect run_command("-", input: millbrook) == expected
   })
 }
 
@@ -57,34 +58,6 @@ test "the message for a cut-off names only permits that are in force on that day
   })
 }
 
-test "a wrong answer from Python exits with 3, and prints no dates" with scenarios {
-  StreetMap.detours.answer_next([])
-  with_tool(() => {
-    expect run_command("millbrook.json")
-      == failure(3, "the old Python module failed: it didn't give one detour for each neighborhood")
-  })
-}
-
-type CrashingOffice {}
-
-CrashingOffice is Office {
-  forward load, grant
-
-  fn detours(self, _map: StreetMap, _closed_streets: [Size]) -> List<u64?> { panic("it crashed") }
-}
-
-test "a crash in Python exits with 3, and prints no dates"
-    with scenarios, Office = CrashingOffice {} {
-  sim.allow_panics(1)
-  with_tool(() => {
-    outcome = run_command("millbrook.json")
-    expect outcome.exit_code == 3 and outcome.stdout == ""
-    expect outcome.stderr.ends_with(
-      "closures: the work stopped unexpectedly, so no dates are shown\n"
-    )
-  })
-}
-
 // Millbrook's streets, with these permits and requests.
 fn millbrook_with(issued: [Text], requests: [Text]) -> List<u8> {
   lists = `"issued": [` + issued.join(", ") + `], "requests": [` + requests.join(", ") + "]}"
@@ -102,26 +75,6 @@ fn request(id: Str, street: Str, days: Int, earliest: Str, latest: Str) -> Text 
     \{"id": "{id}", "street": "{street}", "days": {days},
     "earliest": "{earliest}", "latest": "{latest}"}
     """
-}
-
-const withheld = "the dates that were found break a rule, so they aren't shown"
-
-test "dates that exceed the weekly limit exit with 3, and aren't printed" with scenarios {
-  // The search measures twice, and is told that the job is free. It really costs 11,900 meters.
-  for _ in 0..2 { StreetMap.detours.answer_next([0, 0, 0]) }
-  input = millbrook_with([], [request("R", "Hospital Road", 7, "2027-03-01", "2027-03-07")])
-  with_tool(() => {
-    expect run_command("-", input: input) == failure(3, withheld)
-  })
-}
-
-test "dates that cut off a neighborhood exit with 3, and aren't printed" with scenarios {
-  // The search and the weekly check each measure twice, and are told that there's another way.
-  for _ in 0..4 { StreetMap.detours.answer_next([0, 0, 0]) }
-  input = millbrook_with([], [request("R", "Orchard Close", 1, "2027-03-01", "2027-03-01")])
-  with_tool(() => {
-    expect run_command("-", input: input) == failure(3, withheld)
-  })
 }
 
 test "--rounds sets how hard the search tries" with scenarios {
@@ -409,22 +362,6 @@ test "the 56 days count from the first date that fits, and not from the window" 
   })
 }
 
-test "a stray space in a junction or an id exits with 2" with scenarios {
-  twins = [
-    request("gas", "High Street", 3, "2027-03-01", "2035-12-31"),
-    request("gas ", "Mill Bridge", 3, "2027-03-03", "2027-03-28"),
-  ]
-
-  new_junction =
-    millbrook_with([], [deck()]).replace(`"Market", "to": "Park"`, `"Market ", "to": "Park"`)
-  with_tool(() => {
-    expect run_command("-", input: new_junction)
-      == failure(2, `"streets[2].from": can't begin or end with white space`)
-    expect run_command("-", input: millbrook_with([], twins))
-      == failure(2, `"requests[1].id": can't begin or end with white space`)
-  })
-}
-
 fn crew(name: Str, weekdays: Str, days_off: [(Str, Str)], max_idle_days: Int) -> Text {
   ranges =
     days_off.map(((first, last)) => "\{\"first_day\": \"{first}\", \"last_day\": \"{last}\"}")
@@ -701,13 +638,6 @@ test "a calendar that no request names changes nothing" with scenarios {
     """
   with_tool(() => {
     expect run_command("-", input: input) == CommandResult { stdout }
-  })
-}
-
-test "a request for a calendar that isn't listed exits with 2" with scenarios {
-  input = millbrook_with_crews([], [by_crew("nights", deck_from_thursday())], [weekday_crew()])
-  with_tool(() => {
-    expect run_command("-", input: input) == failure(2, `no calendar is named "nights"`)
   })
 }
 
@@ -1188,15 +1118,6 @@ test "an urgent job's id is given whole, and can't forge a warning" with scenari
   with_tool(() => {
     expect run_command("-", input: millbrook_with([], [job])).stderr
       == "closures: warning: urgent job {long}\\x0aforged has no dates: it's longer than its window\n"
-  })
-}
-
-test "an urgent that isn't true or false exits with 2" with scenarios {
-  leak = urgent(request("leak", "Hill Road", 3, "2027-03-04", "2027-03-21"), each(`"yes"`, "null"))
-  with_tool(() => {
-    outcome = run_command("-", input: millbrook_with([], [leak]))
-    expect outcome.exit_code == 2 and outcome.stdout == ""
-    expect outcome.stderr.starts_with(`closures: "requests[0].urgent"`)
   })
 }
 

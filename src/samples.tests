@@ -1,4 +1,5 @@
 // Towns and dockets that the tests share.
+import time
 import ./calendar { Day }
 import ./input
 import ./permits { Closure, Docket, Permit, Request }
@@ -11,11 +12,45 @@ pub fn millbrook() -> Docket { input.read_docket(millbrook_json) }
 
 // The positions of Millbrook's streets.
 pub const hospital_road = 0
+pub const park_avenue = 1
+pub const high_street = 2
 pub const mill_bridge = 3
 pub const north_bridge = 4
+pub const river_walk = 5
 pub const hill_road = 6
 pub const quarry_lane = 7
 pub const orchard_close = 8
+
+// Millbrook's streets and neighborhoods, with none of the example's permits or requests.
+pub fn millbrook_with(
+  requests: List<Request> = [],
+  issued: List<Permit> = [],
+  limit: u64 = 6000,
+) -> Docket {
+  Docket { town: millbrook().town, weekly_detour_limit: limit, issued, requests }
+}
+
+// The day that's written like 2027-03-01.
+pub fn day_of(date: Str) -> Day {
+  (time.Date.parse(date) else panic("not a date")).day_number()
+}
+
+pub fn permit(id: Str, street: Size, first_day: Str, last_day: Str) -> Permit {
+  Permit { id, closure: Closure { street, first: day_of(first_day), last: day_of(last_day) } }
+}
+
+pub fn request(
+  id: Str,
+  street: Size,
+  days: Int,
+  earliest: Str,
+  latest: Str,
+  calendar: Frozen<Calendar>? = none,
+) -> Request {
+  Request { id, street, days, earliest: day_of(earliest), latest: day_of(latest), calendar }
+}
+
+pub fn urgently(job: Request) -> Request { Request { ..job, is_urgent: true } }
 
 // A town of five junctions, with the hospital at 0. It may have loops, parallel streets and parts
 // that aren't connected.

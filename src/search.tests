@@ -4,7 +4,7 @@ import ./model
 import ./office { old_dates }
 import ./permits { Permit, Request }
 import ./planner { default_rounds }
-import ./samples { closed_in_march, march, millbrook, off_in_march, weekday_crew }
+import ./samples { closed_in_march, march, millbrook, off_in_march, urgently, weekday_crew }
 import ./samples { hill_road, hospital_road, mill_bridge, north_bridge, quarry_lane }
 import ./town { Street }
 import ./workdays { Calendar }
@@ -238,8 +238,6 @@ test "jobs that are cheapest beyond the last holiday are planned in time, howeve
     expect dates.all(granted => granted is some(closure) and closure.last <= all_done)
   }
 }
-
-fn urgently(request: Request) -> Request { Request { ..request, is_urgent: true } }
 
 test "an urgent job makes way for nobody, not even a later urgent one that has no choice" {
   north = Request { ..in_march(north_bridge, 4, 1, 4), is_urgent: each(false, true) }
