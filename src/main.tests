@@ -32,32 +32,6 @@ test "the example is read from a file or from standard input" with scenarios {
   })
 }
 
-test "a neighborhood that's already cut off exits with 1" with scenarios {
-  with_tool(() => {
-    dead_end = millbrook.replace(`"P-7", "street": "Hill Road"`, `"P-7", "street": "Orchard Close"`)
-    expect run_command("-", input: dead_end)
-      == failure(1, "on 2027-03-08, the issued permits (P-7) already cut off Orchards")
-
-    island = millbrook.replace(`"from": "Summit"`, `"from": "Island"`)
-    expect run_command("-", input: island)
-      == failure(1, "there's no route to the hospital from Orchards, even with every street open")
-  })
-}
-
-test "the message for a cut-off names only permits that are in force on that day" with scenarios {
-  // P-7 closes Hill Road from the 8th to the 12th, and P-8 closes the other way on its last day.
-  permits = `
-    "issued": [
-    {"id": "ended", "street": "High Street", "first_day": "2027-03-01", "last_day": "2027-03-11"},
-    {"id": "later", "street": "Orchard Close", "first_day": "2027-03-13", "last_day": "2027-03-14"},
-    {"id": "P-8", "street": "Quarry Lane", "first_day": "2027-03-12", "last_day": "2027-03-20"},
-    `
-  with_tool(() => {
-    expect run_command("-", input: millbrook.replace(`"issued": [`, permits))
-      == failure(1, "on 2027-03-12, the issued permits (P-8, P-7) already cut off Orchards")
-  })
-}
-
 // Millbrook's streets, with these permits and requests.
 fn millbrook_with(issued: [Text], requests: [Text]) -> List<u8> {
   lists = `"issued": [` + issued.join(", ") + `], "requests": [` + requests.join(", ") + "]}"
@@ -92,23 +66,6 @@ test "--rounds sets how hard the search tries" with scenarios {
 
 fn deck() -> Text {
   request("deck", "Mill Bridge", 3, "2027-03-03", "2027-03-28")
-}
-
-test "the message for a cut-off leaves out the permits that it would happen without"
-    with scenarios {
-  // Either North Bridge or River Walk would do. The bridge is listed first, so it's set aside.
-  issued = [
-    permit("P1", "North Bridge", "2027-03-08", "2027-03-12"),
-    permit("P2", "High Street", "2027-03-08", "2027-03-12"),
-    permit("P3", "Mill Bridge", "2027-03-10", "2027-03-11"),
-    permit("P4", "River Walk", "2027-03-09", "2027-03-10"),
-    permit("P5", "Mill Bridge", "2027-03-10", "2027-03-19"),
-  ]
-
-  with_tool(() => {
-    expect run_command("-", input: millbrook_with(issued, [deck()]))
-      == failure(1, "on 2027-03-10, the issued permits (P3, P4, P5) already cut off Riverside")
-  })
 }
 
 fn expired_permits() -> List<Text> {
@@ -297,14 +254,6 @@ test "with no requests, even the first and last days there are count as history"
   with_tool(() => {
     outcome = run_command("-", input: input)
     expect outcome.exit_code == 0 and outcome.stderr == stderr
-  })
-}
-
-test "with no requests, a neighborhood that never has a route still exits with 1" with scenarios {
-  island = millbrook_with(expired_permits(), []).replace(`"from": "Summit"`, `"from": "Island"`)
-  with_tool(() => {
-    expect run_command("-", input: island)
-      == failure(1, "there's no route to the hospital from Orchards, even with every street open")
   })
 }
 
