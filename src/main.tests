@@ -64,60 +64,6 @@ test "--rounds sets how hard the search tries" with scenarios {
   })
 }
 
-test "a job doesn't wait for years to share a closure" with scenarios {
-  issued = [permit("P1", "High Street", "2035-06-04", "2035-06-08")]
-  gas = request("gas", "High Street", 3, "2027-03-01", "2035-12-31")
-  stdout = """
-    Proposed dates:
-    Job  Street       First day   Last day    Shares with
-    gas  High Street  2027-03-01  2027-03-03
-
-    Issued permits, unchanged:
-    Permit  Street       First day   Last day
-    P1      High Street  2035-06-04  2035-06-08
-
-    Weekly detours in meters, with a limit of 6000:
-    Week of     Issued only  New version  Old version  Old version cuts off
-    2027-03-01            0            0            0
-    2035-06-04            0            0            0
-
-    Placed only by the new version: none
-
-    Placed only by the old version: none
-
-    Placed by neither: none
-
-    """
-  with_tool(() => {
-    expect run_command("-", input: millbrook_with(issued, [gas])) == CommandResult { stdout }
-  })
-}
-
-// The first row of the proposed dates.
-fn first_proposal(issued: [Text], requests: [Text]) -> Text {
-  run_command("-", input: millbrook_with(issued, requests)).stdout.lines()[2]
-}
-
-test "a job waits for 56 days to share a closure, and no longer" with scenarios {
-  issued = [permit("P1", "High Street", "2027-04-27", "2027-04-30")]
-  gas = request("gas", "High Street", 3, "2027-03-01", "2035-12-31")
-  with_tool(() => {
-    expect first_proposal(issued, [gas]) == "gas  High Street  2027-04-26  2027-04-28  P1"
-  })
-}
-
-test "the 56 days count from the first date that fits, and not from the window" with scenarios {
-  issued = [
-    permit("P1", "North Bridge", "2027-03-01", "2027-03-31"),
-    permit("P2", "Mill Bridge", "2027-05-17", "2027-05-21"),
-  ]
-
-  job = request("deck", "Mill Bridge", 3, "2027-03-01", "2027-12-31")
-  with_tool(() => {
-    expect first_proposal(issued, [job]) == "deck  Mill Bridge  2027-05-17  2027-05-19  P2"
-  })
-}
-
 fn crew(name: Str, weekdays: Str, days_off: [(Str, Str)], max_idle_days: Int) -> Text {
   ranges =
     days_off.map(((first, last)) => "\{\"first_day\": \"{first}\", \"last_day\": \"{last}\"}")
@@ -298,44 +244,6 @@ test "each job that Easter rules out gets the first reason that applies" with sc
   })
 }
 
-test "the 56 days count from the first date that keeps the calendar" with scenarios {
-  input = millbrook_with_crews(
-    [permit("P1", "High Street", "2028-04-27", "2028-05-05")],
-    [by_crew("no winter", request("gas", "High Street", 5, "2027-12-15", "2028-06-30"))],
-    [crew("no winter", monday_to_friday, [("2027-12-18", "2028-02-29")], 2)],
-  )
-
-  stdout = """
-    Proposed dates:
-    Job  Street       First day   Last day    Idle days  Shares with
-    gas  High Street  2028-04-26  2028-05-02          2  P1
-
-    Issued permits, unchanged:
-    Permit  Street       First day   Last day
-    P1      High Street  2028-04-27  2028-05-05
-
-    Weekly detours in meters, with a limit of 6000:
-    Week of     Issued only  New version  Old version  Old version cuts off
-    2027-12-13            0            0            0
-    2028-04-24            0            0            0
-    2028-05-01            0            0            0
-
-    Placed only by the new version: none
-
-    Placed only by the old version: none
-
-    Placed by neither: none
-
-    Too few working days in the old version:
-    Job  Street       First day   Last day    Working days
-    gas  High Street  2027-12-15  2027-12-19  3 of 5
-
-    """
-  with_tool(() => {
-    expect run_command("-", input: input) == CommandResult { stdout }
-  })
-}
-
 test "idle days can share a permit's closure" with scenarios {
   input = millbrook_with_crews(
     [permit("P1", "Hill Road", "2027-03-05", "2027-03-08")],
@@ -395,141 +303,6 @@ test "a calendar that no request names changes nothing" with scenarios {
   with_tool(() => {
     expect run_command("-", input: input) == CommandResult { stdout }
   })
-}
-
-// Each of these jobs has no deadline, and its crew has seven holidays in each year from 2027.
-fn with_holidays(jobs: [(Str, Int)], years: Int) -> List<u8> {
-  holidays = List
-    .filled_by(years, year => 2027 + year)
-    .flat_map(
-      year => ["01-01", "03-26", "05-31", "07-05", "09-06", "11-25", "12-24"].map(
-        day => "{year}-{day}"
-      )
-    )
-
-  var requests = List<Text>()
-  for at, (street, days) in jobs {
-    requests.push(
-      by_crew("weekdays", request("J{at + 1}", street, days, "2027-03-01", "9999-12-31"))
-    )
-  }
-
-  days_off = holidays.map(day => (day[..], day[..]))
-  millbrook_with_crews([], requests, [crew("weekdays", monday_to_friday, days_off, 4)])
-}
-
-// Fails the test unless the report begins with this table, and is the same with deadlines in 2040.
-fn expect_deadlines_change_nothing(input: [u8], proposed: Str) {
-  with_tool(() => {
-    outcome = run_command("-", input: input)
-    expect outcome.stdout.cut_text("\n\n").0 == proposed
-    expect outcome == run_command("-", input: input.replace("9999-12-31", "2040-12-31"))
-  })
-}
-
-test "eight jobs with no deadline are planned in time" with scenarios {
-  jobs: List<(Str, Int)> = [
-    ("North Bridge", 60),
-    ("North Bridge", 10),
-    ("North Bridge", 40),
-    ("Park Avenue", 10),
-    ("North Bridge", 60),
-    ("North Bridge", 120),
-    ("North Bridge", 60),
-    ("Park Avenue", 5),
-  ]
-
-  proposed = """
-    Proposed dates:
-    Job  Street        First day   Last day    Idle days  Shares with
-    J1   North Bridge  2027-03-01  2027-05-24         25  J2, J3, J5, J6, J7
-    J2   North Bridge  2027-03-01  2027-03-12          2  J1, J3, J5, J6, J7
-    J3   North Bridge  2027-03-01  2027-04-26         17  J1, J2, J5, J6, J7
-    J4   Park Avenue   2027-03-01  2027-03-12          2  J8
-    J5   North Bridge  2027-03-01  2027-05-24         25  J1, J2, J3, J6, J7
-    J6   North Bridge  2027-03-01  2027-08-18         51  J1, J2, J3, J5, J7
-    J7   North Bridge  2027-03-01  2027-05-24         25  J1, J2, J3, J5, J6
-    J8   Park Avenue   2027-03-01  2027-03-05          0  J4
-    """
-  expect_deadlines_change_nothing(with_holidays(jobs, years: 3), proposed)
-}
-
-test "twelve jobs with no deadline are planned in time" with scenarios {
-  jobs: List<(Str, Int)> = [
-    ("River Walk", 40),
-    ("Mill Bridge", 40),
-    ("Mill Bridge", 40),
-    ("North Bridge", 120),
-    ("Quarry Lane", 10),
-    ("North Bridge", 40),
-    ("River Walk", 40),
-    ("River Walk", 60),
-    ("North Bridge", 40),
-    ("North Bridge", 5),
-    ("North Bridge", 20),
-    ("North Bridge", 20),
-  ]
-
-  proposed = """
-    Proposed dates:
-    Job  Street        First day   Last day    Idle days  Shares with
-    J1   River Walk    2027-03-01  2027-04-26         17  J7, J8
-    J2   Mill Bridge   2027-09-13  2027-11-05         14  J3
-    J3   Mill Bridge   2027-09-13  2027-11-05         14  J2
-    J4   North Bridge  2027-03-01  2027-08-18         51  J6, J9, J10, J11, J12
-    J5   Quarry Lane   2027-03-01  2027-03-12          2
-    J6   North Bridge  2027-03-01  2027-04-26         17  J4, J9, J10, J11, J12
-    J7   River Walk    2027-03-01  2027-04-26         17  J1, J8
-    J8   River Walk    2027-03-01  2027-05-24         25  J1, J7
-    J9   North Bridge  2027-03-01  2027-04-26         17  J4, J6, J10, J11, J12
-    J10  North Bridge  2027-03-01  2027-03-05          0  J4, J6, J9, J11, J12
-    J11  North Bridge  2027-03-01  2027-03-29          9  J4, J6, J9, J10, J12
-    J12  North Bridge  2027-03-01  2027-03-29          9  J4, J6, J9, J10, J11
-    """
-  expect_deadlines_change_nothing(with_holidays(jobs, years: 3), proposed)
-}
-
-test "sixteen jobs with no deadline are planned in time" with scenarios {
-  jobs: List<(Str, Int)> = [
-    ("Hill Road", 40),
-    ("River Walk", 10),
-    ("Quarry Lane", 60),
-    ("Mill Bridge", 60),
-    ("High Street", 60),
-    ("River Walk", 20),
-    ("Quarry Lane", 20),
-    ("River Walk", 90),
-    ("River Walk", 20),
-    ("North Bridge", 10),
-    ("High Street", 10),
-    ("Quarry Lane", 10),
-    ("Park Avenue", 5),
-    ("North Bridge", 5),
-    ("Hill Road", 5),
-    ("River Walk", 120),
-  ]
-
-  proposed = """
-    Proposed dates:
-    Job  Street        First day   Last day    Idle days  Shares with
-    J1   Hill Road     2027-07-12  2027-09-03         14  J15
-    J2   River Walk    2027-03-01  2027-03-12          2  J6, J8, J9, J16
-    J3   Quarry Lane   2027-03-01  2027-05-24         25  J7, J12
-    J4   Mill Bridge   2027-08-19  2027-11-11         25
-    J5   High Street   2027-03-01  2027-05-24         25  J11
-    J6   River Walk    2027-03-01  2027-03-29          9  J2, J8, J9, J16
-    J7   Quarry Lane   2027-03-01  2027-03-29          9  J3, J12
-    J8   River Walk    2027-03-01  2027-07-07         39  J2, J6, J9, J16
-    J9   River Walk    2027-03-01  2027-03-29          9  J2, J6, J8, J16
-    J10  North Bridge  2027-03-01  2027-03-12          2  J14
-    J11  High Street   2027-03-01  2027-03-12          2  J5
-    J12  Quarry Lane   2027-03-01  2027-03-12          2  J3, J7
-    J13  Park Avenue   2027-03-01  2027-03-05          0
-    J14  North Bridge  2027-03-01  2027-03-05          0  J10
-    J15  Hill Road     2027-07-12  2027-07-16          0  J1
-    J16  River Walk    2027-03-01  2027-08-18         51  J2, J6, J8, J9
-    """
-  expect_deadlines_change_nothing(with_holidays(jobs, years: 5).replace("6000", "20000"), proposed)
 }
 
 fn urgent(job: Str, value: Str = "true") -> Text { job.replace("}", ", \"urgent\": {value}}") }

@@ -50,6 +50,10 @@ pub fn request(
   Request { id, street, days, earliest: day_of(earliest), latest: day_of(latest), calendar }
 }
 
+pub fn days_off(first_day: Str, last_day: Str) -> DaysOff {
+  DaysOff { first: day_of(first_day), last: day_of(last_day) }
+}
+
 pub fn urgently(job: Request) -> Request { Request { ..job, is_urgent: true } }
 
 // A town of five junctions, with the hospital at 0. It may have loops, parallel streets and parts
