@@ -84,227 +84,6 @@ fn millbrook_with_crews(issued: [Text], requests: [Text], crews: [Text]) -> List
   millbrook_with(issued, requests).replace(`"issued"`, calendars)
 }
 
-fn deck_from_thursday() -> Text {
-  request("deck", "Mill Bridge", 3, "2027-03-04", "2027-03-21")
-}
-
-test "a job with a calendar waits for Monday, and one with none takes the weekend" with scenarios {
-  gas = request("gas", "High Street", 2, "2027-03-06", "2027-03-14")
-  input =
-    millbrook_with_crews([], [by_crew("weekdays", deck_from_thursday()), gas], [weekday_crew()])
-  stdout = """
-    Proposed dates:
-    Job   Street       First day   Last day    Idle days  Shares with
-    deck  Mill Bridge  2027-03-08  2027-03-10          0
-    gas   High Street  2027-03-06  2027-03-07          0
-
-    Issued permits, unchanged: none
-
-    Weekly detours in meters, with a limit of 6000:
-    Week of     Issued only  New version  Old version  Old version cuts off
-    2027-03-01            0            0         2400
-    2027-03-08            0         2400            0
-
-    Placed only by the new version: none
-
-    Placed only by the old version: none
-
-    Placed by neither: none
-
-    Too few working days in the old version:
-    Job   Street       First day   Last day    Working days
-    deck  Mill Bridge  2027-03-04  2027-03-06  2 of 3
-
-    """
-  with_tool(() => {
-    expect run_command("-", input: input) == CommandResult { stdout }
-  })
-}
-
-test "a weekend crew can't close one bridge while the other is idle" with scenarios {
-  requests = [
-    by_crew("weekdays", request("deck", "Mill Bridge", 7, "2027-03-01", "2027-03-31")),
-    by_crew("weekends", request("railings", "North Bridge", 2, "2027-03-01", "2027-03-07")),
-  ]
-
-  input =
-    millbrook_with_crews([], requests, [weekday_crew(), crew("weekends", `"Sun", "Sat"`, [], 0)])
-  stdout = """
-    Proposed dates:
-    Job       Street        First day   Last day    Idle days  Shares with
-    deck      Mill Bridge   2027-03-08  2027-03-16          2
-    railings  North Bridge  2027-03-06  2027-03-07          0
-
-    Issued permits, unchanged: none
-
-    Weekly detours in meters, with a limit of 6000:
-    Week of     Issued only  New version  Old version  Old version cuts off
-    2027-03-01            0            0     no route  Riverside
-    2027-03-08            0         5600            0
-    2027-03-15            0         1600            0
-
-    Placed only by the new version: none
-
-    Placed only by the old version: none
-
-    Placed by neither: none
-
-    Too few working days in the old version:
-    Job       Street        First day   Last day    Working days
-    deck      Mill Bridge   2027-03-01  2027-03-07  5 of 7
-    railings  North Bridge  2027-03-01  2027-03-02  0 of 2
-
-    """
-  with_tool(() => {
-    expect run_command("-", input: input) == CommandResult { stdout }
-  })
-}
-
-test "idle days count toward the weekly limit" with scenarios {
-  job = by_crew("weekdays", request("deck", "Mill Bridge", 6, "2027-03-01", "2027-03-21"))
-  input = millbrook_with_crews([], [job], [weekday_crew()]).replace("6000", "4000")
-  stdout = """
-    Proposed dates:
-    Job   Street       First day   Last day    Idle days  Shares with
-    deck  Mill Bridge  2027-03-03  2027-03-10          2
-
-    Issued permits, unchanged: none
-
-    Weekly detours in meters, with a limit of 4000:
-    Week of     Issued only  New version  Old version  Old version cuts off
-    2027-03-01            0         4000  (over) 4800
-    2027-03-08            0         2400            0
-
-    Placed only by the new version: none
-
-    Placed only by the old version: none
-
-    Placed by neither: none
-
-    Too few working days in the old version:
-    Job   Street       First day   Last day    Working days
-    deck  Mill Bridge  2027-03-01  2027-03-06  5 of 6
-
-    """
-  with_tool(() => {
-    expect run_command("-", input: input) == CommandResult { stdout }
-  })
-}
-
-test "each job that Easter rules out gets the first reason that applies" with scenarios {
-  crews = [
-    crew("lenient", monday_to_friday, [("2027-03-26", "2027-03-29")], 4),
-    crew(
-      "strict",
-      monday_to_friday,
-      [("2027-03-29", "2027-03-29"), ("2027-03-26", "2027-03-26")],
-      3,
-    ),
-  ]
-
-  requests = [
-    by_crew("lenient", request("fiber", "Hill Road", 4, "2027-03-24", "2027-03-31")),
-    by_crew("strict", request("gas", "High Street", 4, "2027-03-24", "2027-03-31")),
-    by_crew("lenient", request("paving", "Orchard Close", 5, "2027-03-24", "2027-03-31")),
-    by_crew("lenient", request("deck", "Mill Bridge", 9, "2027-03-24", "2027-03-31")),
-  ]
-
-  input = millbrook_with_crews([], requests, crews)
-  stdout = """
-    Proposed dates:
-    Job    Street     First day   Last day    Idle days  Shares with
-    fiber  Hill Road  2027-03-24  2027-03-31          4
-
-    Issued permits, unchanged: none
-
-    Weekly detours in meters, with a limit of 6000:
-    Week of     Issued only  New version  Old version  Old version cuts off
-    2027-03-22            0         2500         2000
-    2027-03-29            0         1500            0
-
-    Placed only by the new version: none
-
-    Placed only by the old version:
-    Job  Street       First day   Last day    Why not now
-    gas  High Street  2027-03-24  2027-03-27  any dates leave the street idle too long
-
-    Placed by neither:
-    Job     Street         Why not
-    paving  Orchard Close  its window has too few working days
-    deck    Mill Bridge    it's longer than its window
-
-    Too few working days in the old version:
-    Job    Street       First day   Last day    Working days
-    fiber  Hill Road    2027-03-24  2027-03-27  2 of 4
-    gas    High Street  2027-03-24  2027-03-27  2 of 4
-
-    """
-  with_tool(() => {
-    expect run_command("-", input: input) == CommandResult { stdout }
-  })
-}
-
-test "idle days can share a permit's closure" with scenarios {
-  input = millbrook_with_crews(
-    [permit("P1", "Hill Road", "2027-03-05", "2027-03-08")],
-    [by_crew("weekdays", request("fiber", "Hill Road", 4, "2027-03-01", "2027-03-21"))],
-    [weekday_crew()],
-  )
-
-  stdout = """
-    Proposed dates:
-    Job    Street     First day   Last day    Idle days  Shares with
-    fiber  Hill Road  2027-03-03  2027-03-08          2  P1
-
-    Issued permits, unchanged:
-    Permit  Street     First day   Last day
-    P1      Hill Road  2027-03-05  2027-03-08
-
-    Weekly detours in meters, with a limit of 6000:
-    Week of     Issued only  New version  Old version  Old version cuts off
-    2027-03-01         1500         2500         1500
-    2027-03-08          500          500          500
-    2027-03-15            0            0         2000
-
-    Placed only by the new version: none
-
-    Placed only by the old version: none
-
-    Placed by neither: none
-
-    Too few working days in the old version: none
-
-    """
-  with_tool(() => {
-    expect run_command("-", input: input) == CommandResult { stdout }
-  })
-}
-
-test "a calendar that no request names changes nothing" with scenarios {
-  input = millbrook_with_crews([], [deck_from_thursday()], [weekday_crew()])
-  stdout = """
-    Proposed dates:
-    Job   Street       First day   Last day    Shares with
-    deck  Mill Bridge  2027-03-04  2027-03-06
-
-    Issued permits, unchanged: none
-
-    Weekly detours in meters, with a limit of 6000:
-    Week of     Issued only  New version  Old version  Old version cuts off
-    2027-03-01            0         2400         2400
-
-    Placed only by the new version: none
-
-    Placed only by the old version: none
-
-    Placed by neither: none
-
-    """
-  with_tool(() => {
-    expect run_command("-", input: input) == CommandResult { stdout }
-  })
-}
-
 fn urgent(job: Str, value: Str = "true") -> Text { job.replace("}", ", \"urgent\": {value}}") }
 
 test "an urgent job starts on Thursday, while an ordinary one waits for Monday" with scenarios {

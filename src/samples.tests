@@ -93,8 +93,12 @@ pub fn off_in_march(first: Int, last: Int) -> DaysOff {
   DaysOff { first: march(first), last: march(last) }
 }
 
-pub fn weekday_crew(days_off: [DaysOff] = [], max_idle_days: Int = 2) -> Frozen<Calendar> {
-  Frozen.of(Calendar("weekdays", [:mon, :tue, :wed, :thu, :fri], days_off, max_idle_days))
+pub fn weekday_crew(
+  off: [DaysOff] = [],
+  max_idle_days: Int = 2,
+  name: Str = "weekdays",
+) -> Frozen<Calendar> {
+  Frozen.of(Calendar(name, [:mon, :tue, :wed, :thu, :fri], off, max_idle_days))
 }
 
 // The window has `slack` more days than the job needs, so at -1 it's too short.
