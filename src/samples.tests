@@ -6,7 +6,7 @@ import ./permits { Closure, Docket, Permit, Request }
 import ./town { Neighborhood, Street, Town }
 import ./workdays { Calendar, DaysOff }
 
-const millbrook_json: [u8] = embed "../examples/millbrook.json"
+pub const millbrook_json: [u8] = embed "../examples/millbrook.json"
 
 pub fn millbrook() -> Docket { input.read_docket(millbrook_json) }
 
