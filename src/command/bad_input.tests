@@ -3,7 +3,7 @@ import json
 import server/scenarios { run_command }
 import ../input_file { InputFile }
 import ../main { failure, run_on, run_on_file, with_tool }
-import ../samples { millbrook, millbrook_with, request, weekday_crew }
+import ../samples { millbrook, millbrook_with, permit, request, weekday_crew }
 import ../samples { high_street, hill_road, mill_bridge }
 
 test "a file that's missing, or isn't named, exits with 2" with scenarios {
@@ -45,4 +45,12 @@ test "an urgent that isn't true or false exits with 2" with scenarios {
   outcome = run_on_file(file)
   expect outcome.exit_code == 2 and outcome.stdout == ""
   expect outcome.stderr.starts_with(`closures: "requests[0].urgent"`)
+}
+
+test "a request with an issued permit's id exits with 2" with scenarios {
+  docket = millbrook_with([request("P-7", high_street, 1, "2027-03-01", "2027-03-28")], issued: [
+    permit("P-7", hill_road, "2027-03-08", "2027-03-12"),
+  ])
+
+  expect run_on(docket) == failure(2, `more than one permit or request is named "P-7"`)
 }

@@ -177,10 +177,10 @@ test "each job that Easter rules out gets the first reason that applies" with sc
   expect run_on(docket) == CommandResult { stdout }
 }
 
-test "a calendar that no request names changes nothing" with scenarios {
+test "an empty list of calendars, or one that no request names, changes nothing" with scenarios {
   var file =
     InputFile(millbrook_with([request("deck", mill_bridge, 3, "2027-03-04", "2027-03-21")]))
-  file.calendars = [calendar_entry(weekday_crew())]
+  file.calendars = List.filled(each(0, 1), calendar_entry(weekday_crew()))
   stdout = """
     Proposed dates:
     Job   Street       First day   Last day    Shares with

@@ -25,6 +25,7 @@ test "with no requests, a neighborhood that never has a route still exits with 1
     permit("P2", high_street, "2020-06-01", "2020-06-05"),
   ]
 
+  expect run_on_file(with_island(millbrook_with())) == failure(1, never_a_route)
   expect run_on_file(with_island(millbrook_with(issued: issued))) == failure(1, never_a_route)
 }
 

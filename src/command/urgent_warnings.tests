@@ -88,3 +88,41 @@ test "an urgent job's id is given whole, and can't forge a warning" with scenari
   expect run_on(millbrook_with([job])).stderr
     == "closures: warning: urgent job {long}\\x0aforged has no dates: it's longer than its window\n"
 }
+
+test "an urgent job that has no dates isn't told that a later one is in its way" with scenarios {
+  docket = millbrook_with(
+    [
+      urgently(request("leak", mill_bridge, 5, "2027-03-08", "2027-03-12")),
+      urgently(request("sinkhole", north_bridge, 5, "2027-03-08", "2027-03-12")),
+    ],
+    issued: [permit("P-7", hill_road, "2027-03-08", "2027-03-12")],
+  )
+
+  stdout = """
+    Proposed dates:
+    Job       Street        First day   Last day    Shares with
+    sinkhole  North Bridge  2027-03-08  2027-03-12
+
+    Issued permits, unchanged:
+    Permit  Street     First day   Last day
+    P-7     Hill Road  2027-03-08  2027-03-12
+
+    Weekly detours in meters, with a limit of 6000:
+    Week of     Issued only  New version  Old version  Old version cuts off
+    2027-03-08         2500         2500     no route  Riverside
+
+    Placed only by the new version: none
+
+    Placed only by the old version:
+    Job   Street       First day   Last day    Why not now
+    leak  Mill Bridge  2027-03-08  2027-03-12  any dates that keep the routes open exceed the weekly limit
+
+    Placed by neither: none
+
+    """
+  stderr = """
+    closures: warning: urgent job leak has no dates: any dates that keep the routes open exceed the weekly limit
+
+    """
+  expect run_on(docket) == CommandResult { stdout, stderr }
+}
