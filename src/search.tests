@@ -4,38 +4,51 @@ import ./model
 import ./office { old_dates }
 import ./permits { Permit, Request }
 import ./planner { default_rounds }
-import ./samples { closed_in_march, march, millbrook, off_in_march, urgently, weekday_crew }
+import ./samples { closed_in_march, march, millbrook, millbrook_with, off_in_march }
+import ./samples { urgently, weekday_crew }
 import ./samples { hill_road, hospital_road, mill_bridge, north_bridge, quarry_lane }
 import ./town { Street }
 import ./workdays { Calendar }
+
+fn found(docket: Docket, rounds: Size = default_rounds) -> Dates {
+  find_dates(docket, old_dates(docket), rounds)
+}
 
 fn in_march(street: Size, days: Int, earliest: Int, latest: Int) -> Request {
   Request { id: "R", street, days, earliest: march(earliest), latest: march(latest) }
 }
 
-fn found(requests: List<Request>, rounds: Size = 100) -> Dates {
-  docket = Docket { ..millbrook(), issued: [], requests }
-  find_dates(docket, old_dates(docket), rounds)
+fn with_no_deadline(street: Size, days: Int, earliest: Int) -> Request {
+  Request { id: "R", street, days, earliest: march(earliest), latest: calendar.last_day }
+}
+
+fn on_weekdays(request: Request) -> Request { Request { ..request, calendar: weekday_crew() } }
+
+fn beside_permit(closure: Closure, requests: List<Request>, limit: u64 = 6000) -> Docket {
+  millbrook_with(requests, issued: [Permit { id: "P", closure }], limit)
 }
 
 test "a flexible job makes way for a later applicant who has no choice" {
   requests: List<Request> = [in_march(mill_bridge, 5, 1, 14), in_march(north_bridge, 4, 1, 4)]
-  expect found(requests, rounds: 0) == [closed_in_march(mill_bridge, 1, 5), none]
-  expect found(requests)
+  expect found(millbrook_with(requests), rounds: 0) == [closed_in_march(mill_bridge, 1, 5), none]
+  expect found(millbrook_with(requests), rounds: 100)
     == [closed_in_march(mill_bridge, 5, 9), closed_in_march(north_bridge, 1, 4)]
 }
 
 test "if only one of two jobs can go ahead, it's the earlier applicant's" {
   mill = in_march(mill_bridge, 5, 1, 5)
   north = in_march(north_bridge, 5, 1, 5)
-  expect found([mill, north]) == [closed_in_march(mill_bridge, 1, 5), none]
-  expect found([north, mill]) == [closed_in_march(north_bridge, 1, 5), none]
+  expect found(millbrook_with([mill, north]), rounds: 100)
+    == [closed_in_march(mill_bridge, 1, 5), none]
+  expect found(millbrook_with([north, mill]), rounds: 100)
+    == [closed_in_march(north_bridge, 1, 5), none]
 }
 
 test "two jobs go ahead in place of one" {
   north = in_march(north_bridge, 5, 1, 5)
   shared = closed_in_march(north_bridge, 1, 5)
-  expect found([in_march(mill_bridge, 5, 1, 5), north, north]) == [none, shared, shared]
+  expect found(millbrook_with([in_march(mill_bridge, 5, 1, 5), north, north]), rounds: 100)
+    == [none, shared, shared]
 }
 
 test "the old module's dates are kept if the cheapest ones would shut a job out" {
@@ -43,12 +56,8 @@ test "the old module's dates are kept if the cheapest ones would shut a job out"
   // day for the second, and with no rounds there's no rearrangement to find the way back.
   requests: List<Request> = [in_march(hill_road, 7, 8, 21), in_march(quarry_lane, 2, 13, 14)]
   docket = Docket { ..millbrook(), requests }
-  expect find_dates(docket, old_dates(docket), rounds: 0)
+  expect found(docket, rounds: 0)
     == [closed_in_march(hill_road, 15, 21), closed_in_march(quarry_lane, 13, 14)]
-}
-
-fn with_no_deadline(street: Size, days: Int, earliest: Int) -> Request {
-  Request { id: "R", street, days, earliest: march(earliest), latest: calendar.last_day }
 }
 
 test "jobs with no deadline that are cheaper together don't wait for years" {
@@ -59,7 +68,7 @@ test "jobs with no deadline that are cheaper together don't wait for years" {
   ]
 
   // A day earlier, all of their 6,500 meters would fall in one week, which is over the limit.
-  expect found(requests, default_rounds) == [
+  expect found(millbrook_with(requests), default_rounds) == [
     closed_in_march(mill_bridge, 12, 15),
     closed_in_march(mill_bridge, 12, 12),
     closed_in_march(hospital_road, 12, 14),
@@ -76,7 +85,7 @@ test "jobs with no deadline don't creep back from the far future a day at a time
     with_no_deadline(hill_road, 3, 11),
   ]
 
-  expect found(requests, default_rounds)
+  expect found(millbrook_with(requests))
     .all(granted => granted is some(closure) and closure.last <= march(162))
 }
 
@@ -91,8 +100,7 @@ test "with no deadlines, the work is still done as soon as taking turns would do
       latest: calendar.last_day - rng.between(7, 1000),
     })
 
-    docket = Docket { ..millbrook(), issued: [Permit { id: "P", closure }], requests }
-    dates = find_dates(docket, old_dates(docket), default_rounds)
+    dates = found(beside_permit(closure, requests))
 
     // Once every window is open, a job never needs more than its own days and a quiet week or two.
     all_done = march(200) + requests.sum(request => request.days + 14)
@@ -116,12 +124,8 @@ test "every rule holds in windows that are long enough for shifts to be skipped"
       }),
     }
 
-    model.expect_every_rule(docket, find_dates(docket, old_dates(docket), rounds: 30))
+    model.expect_every_rule(docket, found(docket, rounds: 30))
   }
-}
-
-fn beside_permit(closure: Closure, requests: List<Request>) -> Docket {
-  Docket { ..millbrook(), issued: [Permit { id: "P", closure }], requests }
 }
 
 test "the longest wait costs no job its place" {
@@ -129,7 +133,7 @@ test "the longest wait costs no job its place" {
   // closure. When the first is brought back, it has to go around the second.
   requests: List<Request> = [with_no_deadline(mill_bridge, 5, 1), in_march(north_bridge, 4, 1, 4)]
   docket = beside_permit(closed_in_march(mill_bridge, 3000, 3004), requests)
-  expect find_dates(docket, old_dates(docket), rounds: 0)
+  expect found(docket, rounds: 0)
     == [closed_in_march(mill_bridge, 5, 9), closed_in_march(north_bridge, 1, 4)]
 }
 
@@ -141,7 +145,7 @@ test "jobs that can't both wait for a permit's closure share one of their own" {
   ]
 
   docket = beside_permit(closed_in_march(hospital_road, 95, 104), requests)
-  expect find_dates(docket, old_dates(docket), default_rounds)
+  expect found(docket)
     == [closed_in_march(mill_bridge, 49, 52), closed_in_march(mill_bridge, 50, 52)]
 }
 
@@ -154,8 +158,8 @@ test "jobs whose moves undo each other's still end with no long or needless wait
   ]
 
   closure = closed_in_march(hospital_road, 77, 102)
-  docket = Docket { ..beside_permit(closure, requests), weekly_detour_limit: 8700 }
-  dates = find_dates(docket, old_dates(docket), each(0, default_rounds))
+  docket = beside_permit(closure, requests, limit: 8700)
+  dates = found(docket, each(0, default_rounds))
   expect dates.all(granted => granted is not none) and model.keeps_rules(docket, dates)
   model.expect_fair_waits(docket, dates)
 }
@@ -174,7 +178,7 @@ fn draw_patient_docket(edit rng: random.Rng) -> Docket {
     in_march(streets[rng.below(4)], days, earliest, latest)
   })
 
-  Docket { ..millbrook(), weekly_detour_limit: u64(rng.between(3000, 9000)), issued, requests }
+  millbrook_with(requests, issued, limit: u64(rng.between(3000, 9000)))
 }
 
 test "no job could start more than 56 days sooner, however the others end up" {
@@ -182,22 +186,20 @@ test "no job could start more than 56 days sooner, however the others end up" {
   var rng = random.new(7)
   for _ in 0..60 {
     docket = draw_patient_docket(edit rng)
-    model.expect_every_rule(docket, find_dates(docket, old_dates(docket), rng.below(20)))
+    model.expect_every_rule(docket, found(docket, rng.below(20)))
   }
 }
 
-fn on_weekdays(request: Request) -> Request { Request { ..request, calendar: weekday_crew() } }
-
 test "a job waits for Monday, unless its window makes it span a weekend" {
-  expect found([on_weekdays(in_march(mill_bridge, 3, 4, 21))])
+  expect found(millbrook_with([on_weekdays(in_march(mill_bridge, 3, 4, 21))]), rounds: 100)
     == [closed_in_march(mill_bridge, 8, 10)]
-  expect found([on_weekdays(in_march(mill_bridge, 3, 4, 9))])
+  expect found(millbrook_with([on_weekdays(in_march(mill_bridge, 3, 4, 9))]), rounds: 100)
     == [closed_in_march(mill_bridge, 4, 8)]
 }
 
 test "a street that's idle over the weekend still keeps the other bridge open" {
   deck = on_weekdays(in_march(mill_bridge, 2, 5, 8))
-  expect found([deck, in_march(north_bridge, 1, 6, 7)])
+  expect found(millbrook_with([deck, in_march(north_bridge, 1, 6, 7)]), rounds: 100)
     == [closed_in_march(mill_bridge, 5, 8), none]
 }
 
@@ -206,7 +208,7 @@ test "every rule holds for jobs with calendars, alone and in groups" {
   var rng = random.new(8)
   for _ in 0..100 {
     docket = with_calendars(edit rng, draw_patient_docket(edit rng), march(1), 150)
-    model.expect_every_rule(docket, find_dates(docket, old_dates(docket), rng.below(20)))
+    model.expect_every_rule(docket, found(docket, rng.below(20)))
   }
 }
 
@@ -230,8 +232,7 @@ test "jobs that are cheapest beyond the last holiday are planned in time, howeve
       calendar: if rng.chance(0.9) { crews[rng.below(5) / 4] } else { none },
     })
 
-    docket = Docket { ..millbrook(), weekly_detour_limit: 20_000, issued: [], requests }
-    dates = find_dates(docket, old_dates(docket), rounds: 40)
+    dates = found(millbrook_with(requests, limit: 20_000), rounds: 40)
 
     // Taking turns, a job needs less than twice its days, and the longest wait.
     all_done = march(1) + requests.sum(request => 2 * request.days + 56)
@@ -241,7 +242,7 @@ test "jobs that are cheapest beyond the last holiday are planned in time, howeve
 
 test "an urgent job makes way for nobody, not even a later urgent one that has no choice" {
   north = Request { ..in_march(north_bridge, 4, 1, 4), is_urgent: each(false, true) }
-  expect found([urgently(in_march(mill_bridge, 5, 1, 14)), north])
+  expect found(millbrook_with([urgently(in_march(mill_bridge, 5, 1, 14)), north]), rounds: 100)
     == [closed_in_march(mill_bridge, 1, 5), none]
 }
 
@@ -250,8 +251,7 @@ test "an urgent job still waits for a route, and for room in the week" {
     urgently(with_no_deadline(mill_bridge, 2, 3)),
   ])
 
-  expect find_dates(docket, old_dates(docket), default_rounds)
-    == [closed_in_march(mill_bridge, 8, 9)]
+  expect found(docket) == [closed_in_march(mill_bridge, 8, 9)]
 }
 
 test "beside an urgent job, the old module's dates are still kept if others would shut a job out" {
@@ -262,7 +262,7 @@ test "beside an urgent job, the old module's dates are still kept if others woul
   ]
 
   docket = Docket { ..millbrook(), requests }
-  expect find_dates(docket, old_dates(docket), rounds: 0) == old_dates(docket)
+  expect found(docket, rounds: 0) == old_dates(docket)
 }
 
 test "every rule holds for urgent jobs, and for those around them" {
@@ -271,7 +271,7 @@ test "every rule holds for urgent jobs, and for those around them" {
   for _ in 0..100 {
     var docket = with_urgent_jobs(edit rng, draw_patient_docket(edit rng))
     if rng.chance(0.5) { docket = with_calendars(edit rng, docket, march(1), 150) }
-    model.expect_every_rule(docket, find_dates(docket, old_dates(docket), rng.below(20)))
+    model.expect_every_rule(docket, found(docket, rng.below(20)))
   }
 }
 
@@ -279,11 +279,11 @@ test "withdrawing any ordinary request leaves every urgent job as it was" {
   var rng = random.new(11)
   for _ in 0..60 {
     var docket = with_urgent_jobs(edit rng, draw_patient_docket(edit rng))
-    var dates = find_dates(docket, old_dates(docket), rounds: 20)
+    var dates = found(docket, rounds: 20)
     while docket.requests.find_where(request => not request.is_urgent) is some(withdrawn) {
       _ = docket.requests.remove(withdrawn)
       _ = dates.remove(withdrawn)
-      now = find_dates(docket, old_dates(docket), rounds: 20)
+      now = found(docket, rounds: 20)
       for job, request in docket.requests { expect not request.is_urgent or now[job] == dates[job] }
     }
   }
@@ -308,9 +308,8 @@ test "a job isn't turned down for offering more dates" {
   closure = Closure { street: hill_road, first: march(22), last: calendar.last_day }
   quarry = Request { id: "R", street: quarry_lane, days: 14, earliest: march(1), latest }
   requests: List<Request> = [in_march(hill_road, 5, 8, 21), quarry]
-  docket = Docket { ..millbrook(), issued: [Permit { id: "P", closure }], requests }
-  busy = with_bystanders(docket, 100)
-  expect find_dates(busy, old_dates(busy), default_rounds).first_items(2)
+  busy = with_bystanders(beside_permit(closure, requests), 100)
+  expect found(busy).first_items(2)
     == [closed_in_march(hill_road, 15, 19), closed_in_march(quarry_lane, 1, 14)]
 }
 
@@ -345,21 +344,15 @@ test "days that the issued permits rule out cost no job its place, however many 
       offered.extend([in_the_way, Request { ..blocked, earliest: first, latest: last }])
     }
 
-    docket = Docket {
-      town: millbrook().town,
-      weekly_detour_limit: 99_999,
-      issued,
-      requests: offered,
-    }
-
+    docket = millbrook_with(offered, issued, limit: 99_999)
     busy = with_bystanders(docket, 60)
-    expect find_dates(busy, old_dates(busy), default_rounds).count(granted => granted is none)
+    expect found(busy).count(granted => granted is none)
       == model.optimum(docket.town, 99_999, [], usable).0
   }
 }
 
 test "a job of two million days is placed at once" {
-  expect found([with_no_deadline(mill_bridge, 2_000_000, 1)], default_rounds)
+  expect found(millbrook_with([with_no_deadline(mill_bridge, 2_000_000, 1)]))
     == [closed_in_march(mill_bridge, 1, 2_000_000)]
 }
 
@@ -375,8 +368,8 @@ test "years of expired permits don't hold up the groups that are brought forward
     in_march(rng.below(8), rng.between(1, 15), earliest, earliest + 400)
   })
 
-  docket = Docket { ..millbrook(), weekly_detour_limit: 20_000, issued, requests }
-  expect find_dates(docket, old_dates(docket), rounds: 0).all(granted => granted is not none)
+  docket = millbrook_with(requests, issued, limit: 20_000)
+  expect found(docket, rounds: 0).all(granted => granted is not none)
 }
 
 test "crowded dockets get the best dates that any combination gives" {
@@ -391,7 +384,7 @@ test "crowded dockets get the best dates that any combination gives" {
 
     limit = rng.between(2000, 9000)
     docket = Docket { town, weekly_detour_limit: u64(limit), issued: [], requests }
-    dates = find_dates(docket, old_dates(docket), default_rounds)
+    dates = found(docket)
     closures = dates.filter_map(granted => granted)
     meters = [1, 8, 15].sum(monday => model.week_meters(town, closures, march(monday)))
     expect (dates.size - closures.size, dates.map(granted => granted is none), meters)
@@ -412,7 +405,7 @@ test "crowded dockets with calendars get the best dates that any combination giv
     limit = rng.between(2000, 9000)
     plain = Docket { town, weekly_detour_limit: u64(limit), issued: [], requests }
     docket = with_calendars(edit rng, plain, march(1), 21)
-    dates = find_dates(docket, old_dates(docket), default_rounds)
+    dates = found(docket)
     closures = dates.filter_map(granted => granted)
     meters = [1, 8, 15].sum(monday => model.week_meters(town, closures, march(monday)))
     expect (dates.size - closures.size, dates.map(granted => granted is none), meters)
@@ -433,7 +426,7 @@ test "around urgent jobs, the rest get the best dates that any combination gives
     limit = rng.between(2000, 9000)
     plain = Docket { town, weekly_detour_limit: u64(limit), issued: [], requests }
     docket = with_urgent_jobs(edit rng, plain)
-    dates = find_dates(docket, old_dates(docket), default_rounds)
+    dates = found(docket)
     (urgent, all) =
       (model.standing(docket, model.urgent_dates(docket)), model.standing(docket, dates))
     added = [1, 8, 15]
