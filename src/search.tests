@@ -14,6 +14,11 @@ fn found(docket: Docket, rounds: Size = default_rounds) -> Dates {
   find_dates(docket, old_dates(docket), rounds)
 }
 
+// With nothing else closed, a few rounds are enough.
+fn found_for(requests: List<Request>, rounds: Size = 100) -> Dates {
+  found(millbrook_with(requests), rounds)
+}
+
 fn in_march(street: Size, days: Int, earliest: Int, latest: Int) -> Request {
   Request { id: "R", street, days, earliest: march(earliest), latest: march(latest) }
 }
@@ -30,25 +35,22 @@ fn beside_permit(closure: Closure, requests: List<Request>, limit: u64 = 6000) -
 
 test "a flexible job makes way for a later applicant who has no choice" {
   requests: List<Request> = [in_march(mill_bridge, 5, 1, 14), in_march(north_bridge, 4, 1, 4)]
-  expect found(millbrook_with(requests), rounds: 0) == [closed_in_march(mill_bridge, 1, 5), none]
-  expect found(millbrook_with(requests), rounds: 100)
+  expect found_for(requests, rounds: 0) == [closed_in_march(mill_bridge, 1, 5), none]
+  expect found_for(requests)
     == [closed_in_march(mill_bridge, 5, 9), closed_in_march(north_bridge, 1, 4)]
 }
 
 test "if only one of two jobs can go ahead, it's the earlier applicant's" {
   mill = in_march(mill_bridge, 5, 1, 5)
   north = in_march(north_bridge, 5, 1, 5)
-  expect found(millbrook_with([mill, north]), rounds: 100)
-    == [closed_in_march(mill_bridge, 1, 5), none]
-  expect found(millbrook_with([north, mill]), rounds: 100)
-    == [closed_in_march(north_bridge, 1, 5), none]
+  expect found_for([mill, north]) == [closed_in_march(mill_bridge, 1, 5), none]
+  expect found_for([north, mill]) == [closed_in_march(north_bridge, 1, 5), none]
 }
 
 test "two jobs go ahead in place of one" {
   north = in_march(north_bridge, 5, 1, 5)
   shared = closed_in_march(north_bridge, 1, 5)
-  expect found(millbrook_with([in_march(mill_bridge, 5, 1, 5), north, north]), rounds: 100)
-    == [none, shared, shared]
+  expect found_for([in_march(mill_bridge, 5, 1, 5), north, north]) == [none, shared, shared]
 }
 
 test "the old module's dates are kept if the cheapest ones would shut a job out" {
@@ -68,7 +70,7 @@ test "jobs with no deadline that are cheaper together don't wait for years" {
   ]
 
   // A day earlier, all of their 6,500 meters would fall in one week, which is over the limit.
-  expect found(millbrook_with(requests), default_rounds) == [
+  expect found(millbrook_with(requests)) == [
     closed_in_march(mill_bridge, 12, 15),
     closed_in_march(mill_bridge, 12, 12),
     closed_in_march(hospital_road, 12, 14),
@@ -108,26 +110,6 @@ test "with no deadlines, the work is still done as soon as taking turns would do
   }
 }
 
-test "every rule holds in windows that are long enough for shifts to be skipped" {
-  set_time_limit(120s)
-  var rng = random.new(4)
-  for _ in 0..60 {
-    first = rng.between(1, 150)
-    closure = closed_in_march(rng.below(8), first, first + rng.below(90))
-    docket = Docket {
-      ..millbrook(),
-      weekly_detour_limit: u64(rng.between(4000, 14_000)),
-      issued: [Permit { id: "P", closure }],
-      requests: List.filled_by(5, _ => {
-        street = [hospital_road, mill_bridge, hill_road][rng.below(3)]
-        in_march(street, rng.between(1, 5), rng.between(1, 60), 250)
-      }),
-    }
-
-    model.expect_every_rule(docket, found(docket, rounds: 30))
-  }
-}
-
 test "the longest wait costs no job its place" {
   // With no rounds, the second job only gets in because the first leaves to share the permit's
   // closure. When the first is brought back, it has to go around the second.
@@ -164,52 +146,17 @@ test "jobs whose moves undo each other's still end with no long or needless wait
   model.expect_fair_waits(docket, dates)
 }
 
-// Jobs that share streets and block each other, with permits that are worth a long wait.
-fn draw_patient_docket(edit rng: random.Rng) -> Docket {
-  streets = [mill_bridge, north_bridge, hill_road, quarry_lane]
-  issued = List.filled_by(2, at => {
-    first = rng.between(50, 130)
-    Permit { id: "P", closure: closed_in_march(streets[2 * at + rng.below(2)], first, first + 9) }
-  })
-
-  requests = List.filled_by(5, _ => {
-    (days, earliest) = (rng.between(1, 12), rng.between(1, 40))
-    latest = if rng.chance(0.3) { earliest + days + rng.below(5) } else { 150 }
-    in_march(streets[rng.below(4)], days, earliest, latest)
-  })
-
-  millbrook_with(requests, issued, limit: u64(rng.between(3000, 9000)))
-}
-
-test "no job could start more than 56 days sooner, however the others end up" {
-  set_time_limit(120s)
-  var rng = random.new(7)
-  for _ in 0..60 {
-    docket = draw_patient_docket(edit rng)
-    model.expect_every_rule(docket, found(docket, rng.below(20)))
-  }
-}
-
 test "a job waits for Monday, unless its window makes it span a weekend" {
-  expect found(millbrook_with([on_weekdays(in_march(mill_bridge, 3, 4, 21))]), rounds: 100)
+  expect found_for([on_weekdays(in_march(mill_bridge, 3, 4, 21))])
     == [closed_in_march(mill_bridge, 8, 10)]
-  expect found(millbrook_with([on_weekdays(in_march(mill_bridge, 3, 4, 9))]), rounds: 100)
+  expect found_for([on_weekdays(in_march(mill_bridge, 3, 4, 9))])
     == [closed_in_march(mill_bridge, 4, 8)]
 }
 
 test "a street that's idle over the weekend still keeps the other bridge open" {
   deck = on_weekdays(in_march(mill_bridge, 2, 5, 8))
-  expect found(millbrook_with([deck, in_march(north_bridge, 1, 6, 7)]), rounds: 100)
+  expect found_for([deck, in_march(north_bridge, 1, 6, 7)])
     == [closed_in_march(mill_bridge, 5, 8), none]
-}
-
-test "every rule holds for jobs with calendars, alone and in groups" {
-  set_time_limit(120s)
-  var rng = random.new(8)
-  for _ in 0..100 {
-    docket = with_calendars(edit rng, draw_patient_docket(edit rng), march(1), 150)
-    model.expect_every_rule(docket, found(docket, rng.below(20)))
-  }
 }
 
 // Seven single days off in each of these years, and perhaps a fortnight in each winter.
@@ -242,7 +189,7 @@ test "jobs that are cheapest beyond the last holiday are planned in time, howeve
 
 test "an urgent job makes way for nobody, not even a later urgent one that has no choice" {
   north = Request { ..in_march(north_bridge, 4, 1, 4), is_urgent: each(false, true) }
-  expect found(millbrook_with([urgently(in_march(mill_bridge, 5, 1, 14)), north]), rounds: 100)
+  expect found_for([urgently(in_march(mill_bridge, 5, 1, 14)), north])
     == [closed_in_march(mill_bridge, 1, 5), none]
 }
 
@@ -263,30 +210,6 @@ test "beside an urgent job, the old module's dates are still kept if others woul
 
   docket = Docket { ..millbrook(), requests }
   expect found(docket, rounds: 0) == old_dates(docket)
-}
-
-test "every rule holds for urgent jobs, and for those around them" {
-  set_time_limit(120s)
-  var rng = random.new(10)
-  for _ in 0..100 {
-    var docket = with_urgent_jobs(edit rng, draw_patient_docket(edit rng))
-    if rng.chance(0.5) { docket = with_calendars(edit rng, docket, march(1), 150) }
-    model.expect_every_rule(docket, found(docket, rng.below(20)))
-  }
-}
-
-test "withdrawing any ordinary request leaves every urgent job as it was" {
-  var rng = random.new(11)
-  for _ in 0..60 {
-    var docket = with_urgent_jobs(edit rng, draw_patient_docket(edit rng))
-    var dates = found(docket, rounds: 20)
-    while docket.requests.find_where(request => not request.is_urgent) is some(withdrawn) {
-      _ = docket.requests.remove(withdrawn)
-      _ = dates.remove(withdrawn)
-      now = found(docket, rounds: 20)
-      for job, request in docket.requests { expect not request.is_urgent or now[job] == dates[job] }
-    }
-  }
 }
 
 // Jobs in the first three weeks of March that are in nobody's way, as they're on a street that
@@ -372,75 +295,149 @@ test "years of expired permits don't hold up the groups that are brought forward
   expect found(docket, rounds: 0).all(granted => granted is not none)
 }
 
-test "crowded dockets get the best dates that any combination gives" {
+// Jobs that share streets and block each other, with permits that are worth a long wait.
+fn draw_patient_docket(edit rng: random.Rng) -> Docket {
+  streets = [mill_bridge, north_bridge, hill_road, quarry_lane]
+  issued = List.filled_by(2, at => {
+    first = rng.between(50, 130)
+    Permit { id: "P", closure: closed_in_march(streets[2 * at + rng.below(2)], first, first + 9) }
+  })
+
+  requests = List.filled_by(5, _ => {
+    (days, earliest) = (rng.between(1, 12), rng.between(1, 40))
+    latest = if rng.chance(0.3) { earliest + days + rng.below(5) } else { 150 }
+    in_march(streets[rng.below(4)], days, earliest, latest)
+  })
+
+  millbrook_with(requests, issued, limit: u64(rng.between(3000, 9000)))
+}
+
+// Judges the dates for `count` dockets. Unless `rounds` is given, each gets up to 19, at random.
+fn expect_every_rule_on<E>(
+  seed: Int,
+  count: Int,
+  rounds: Size? = none,
+  draw: fn(edit random.Rng) -> Docket fails E,
+) {
+  var rng = random.new(seed)
+  for _ in 0..count {
+    docket = draw(edit rng)
+    model.expect_every_rule(docket, found(docket, rounds else rng.below(20)))
+  }
+}
+
+test "every rule holds in windows that are long enough for shifts to be skipped" {
   set_time_limit(120s)
-  town = millbrook().town
-  var rng = random.new(2)
-  for _ in 0..200 {
+  expect_every_rule_on(seed: 4, count: 60, rounds: 30, draw: rng => {
+    first = rng.between(1, 150)
+    closure = closed_in_march(rng.below(8), first, first + rng.below(90))
+    limit = u64(rng.between(4000, 14_000))
     requests = List.filled_by(5, _ => {
-      (days, earliest) = (rng.between(1, 5), rng.between(1, 8))
-      in_march(rng.below(8), days, earliest, earliest + days - 1 + rng.below(5))
+      street = [hospital_road, mill_bridge, hill_road][rng.below(3)]
+      in_march(street, rng.between(1, 5), rng.between(1, 60), 250)
     })
 
-    limit = rng.between(2000, 9000)
-    docket = Docket { town, weekly_detour_limit: u64(limit), issued: [], requests }
-    dates = found(docket)
-    closures = dates.filter_map(granted => granted)
-    meters = [1, 8, 15].sum(monday => model.week_meters(town, closures, march(monday)))
-    expect (dates.size - closures.size, dates.map(granted => granted is none), meters)
-      == model.optimum(town, limit, [], requests)
+    beside_permit(closure, requests, limit)
+  })
+}
+
+test "no job could start more than 56 days sooner, however the others end up" {
+  set_time_limit(120s)
+  expect_every_rule_on(seed: 7, count: 60, draw: draw_patient_docket)
+}
+
+test "every rule holds for jobs with calendars, alone and in groups" {
+  set_time_limit(120s)
+  expect_every_rule_on(seed: 8, count: 100, draw: rng => {
+    docket = draw_patient_docket(edit rng)
+    with_calendars(edit rng, docket, march(1), 150)
+  })
+}
+
+test "every rule holds for urgent jobs, and for those around them" {
+  set_time_limit(120s)
+  expect_every_rule_on(seed: 10, count: 100, draw: rng => {
+    docket = with_urgent_jobs(edit rng, draw_patient_docket(edit rng))
+    if rng.chance(0.5) { with_calendars(edit rng, docket, march(1), 150) } else { docket }
+  })
+}
+
+test "withdrawing any ordinary request leaves every urgent job as it was" {
+  var rng = random.new(11)
+  for _ in 0..60 {
+    var docket = with_urgent_jobs(edit rng, draw_patient_docket(edit rng))
+    var dates = found(docket, rounds: 20)
+    while docket.requests.find_where(request => not request.is_urgent) is some(withdrawn) {
+      _ = docket.requests.remove(withdrawn)
+      _ = dates.remove(withdrawn)
+      now = found(docket, rounds: 20)
+      for job, request in docket.requests { expect not request.is_urgent or now[job] == dates[job] }
+    }
   }
+}
+
+// Jobs in the first three weeks of March, whose windows have only a few days to spare.
+fn draw_crowded_docket(
+  edit rng: random.Rng,
+  jobs: Size,
+  least_spare: Int = 0,
+  most_spare: Int = 4,
+) -> Docket {
+  requests = List.filled_by(jobs, _ => {
+    (days, earliest) = (rng.between(1, 5), rng.between(1, 8))
+    in_march(
+      rng.below(8),
+      days,
+      earliest,
+      earliest + days - 1 + rng.between(least_spare, most_spare),
+    )
+  })
+
+  millbrook_with(requests, limit: u64(rng.between(2000, 9000)))
+}
+
+fn meters_in_three_weeks(docket: Docket, closures: [Closure]) -> Int {
+  [1, 8, 15].sum(monday => model.week_meters(docket.town, closures, march(monday)))
+}
+
+// Fails the test unless the search leaves out the same ordinary jobs as the best combination of
+// their dates, and adds as little detour to that of the urgent ones.
+fn expect_best_dates(docket: Docket) {
+  dates = found(docket)
+  var ordinary = List<Request>(), is_left_out = List<Bool>()
+  for job, request in docket.requests {
+    if request.is_urgent { continue }
+    ordinary.push(request)
+    is_left_out.push(dates[job] is none)
+  }
+
+  urgent = model.standing(docket, model.urgent_dates(docket))
+  added = meters_in_three_weeks(docket, model.standing(docket, dates))
+    - meters_in_three_weeks(docket, urgent)
+  expect (is_left_out.count(is_out => is_out), is_left_out, added)
+    == model.optimum(docket.town, Int(docket.weekly_detour_limit), urgent, ordinary)
+}
+
+test "crowded dockets get the best dates that any combination gives" {
+  set_time_limit(120s)
+  var rng = random.new(2)
+  for _ in 0..200 { expect_best_dates(draw_crowded_docket(edit rng, jobs: 5)) }
 }
 
 test "crowded dockets with calendars get the best dates that any combination gives" {
   set_time_limit(120s)
-  town = millbrook().town
   var rng = random.new(9)
   for _ in 0..100 {
-    requests = List.filled_by(4, _ => {
-      (days, earliest) = (rng.between(1, 5), rng.between(1, 8))
-      in_march(rng.below(8), days, earliest, earliest + days + rng.below(8))
-    })
-
-    limit = rng.between(2000, 9000)
-    plain = Docket { town, weekly_detour_limit: u64(limit), issued: [], requests }
-    docket = with_calendars(edit rng, plain, march(1), 21)
-    dates = found(docket)
-    closures = dates.filter_map(granted => granted)
-    meters = [1, 8, 15].sum(monday => model.week_meters(town, closures, march(monday)))
-    expect (dates.size - closures.size, dates.map(granted => granted is none), meters)
-      == model.optimum(town, limit, [], docket.requests)
+    docket = draw_crowded_docket(edit rng, jobs: 4, least_spare: 1, most_spare: 8)
+    expect_best_dates(with_calendars(edit rng, docket, march(1), 21))
   }
 }
 
 test "around urgent jobs, the rest get the best dates that any combination gives" {
   set_time_limit(120s)
-  town = millbrook().town
   var rng = random.new(12)
   for _ in 0..100 {
-    requests = List.filled_by(6, _ => {
-      (days, earliest) = (rng.between(1, 5), rng.between(1, 8))
-      in_march(rng.below(8), days, earliest, earliest + days - 1 + rng.below(5))
-    })
-
-    limit = rng.between(2000, 9000)
-    plain = Docket { town, weekly_detour_limit: u64(limit), issued: [], requests }
-    docket = with_urgent_jobs(edit rng, plain)
-    dates = found(docket)
-    (urgent, all) =
-      (model.standing(docket, model.urgent_dates(docket)), model.standing(docket, dates))
-    added = [1, 8, 15]
-      .map(monday => march(monday))
-      .sum(monday => model.week_meters(town, all, monday) - model.week_meters(town, urgent, monday))
-
-    var ordinary = List<Request>(), is_left_out = List<Bool>()
-    for job, request in docket.requests {
-      if request.is_urgent { continue }
-      ordinary.push(request)
-      is_left_out.push(dates[job] is none)
-    }
-
-    expect (is_left_out.count(is_out => is_out), is_left_out, added)
-      == model.optimum(town, limit, urgent, ordinary)
+    docket = draw_crowded_docket(edit rng, jobs: 6)
+    expect_best_dates(with_urgent_jobs(edit rng, docket))
   }
 }
