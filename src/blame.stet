@@ -1,5 +1,5 @@
 // Which issued permits are behind a cut-off, so that a clerk can tell whom to call.
-import ./calendar { Day }
+import ./days { Day }
 import ./permits { Closure, Docket, Permit, is_open }
 import ./routes { cut_off_on, has_route, reachable_junctions, routes_survive }
 import ./town { Town }

@@ -1,6 +1,6 @@
 // The days on which the issued permits leave a neighborhood with no route.
 import ./blame { cut_off_the_same, permits_to_blame }
-import ./calendar { Day }
+import ./days { Day, first_day }
 import ./permits { Closure, Docket, Permit, changes }
 import ./routes { all_have_routes, are_alike, cut_off_on, has_route, same_routes }
 
@@ -43,7 +43,7 @@ pub fn cut_offs(docket: Docket) -> List<CutOff> {
 
   issued = docket.issued.map(permit => permit.closure)
   var days = changes(issued)
-  days.push(calendar.first_day)
+  days.push(first_day)
   days.sort()
   days.dedup()
 

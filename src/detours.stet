@@ -1,6 +1,6 @@
 // Measures detours with the old Python module, and asks it about each set of streets only once.
 import glue
-import ./calendar { Day, is_monday, monday_of }
+import ./days { Day, is_monday, monday_of }
 import ./figures { Figures, total_extends }
 import ./office { StreetMap }
 import ./permits { Closure }

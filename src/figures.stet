@@ -1,6 +1,6 @@
 // The terms for claims about detours. Nothing can be proved about Python's measurements, so those
 // claims hold for any Figures that agree with the answers that it gave.
-import ./calendar { Day }
+import ./days { Day }
 import ./permits { Closure, is_open }
 import ./timeline { Timeline }
 

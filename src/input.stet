@@ -2,7 +2,7 @@
 import json { Json }
 import time
 import unicode
-import ./calendar { Day }
+import ./days { Day }
 import ./permits { Closure, Days, Docket, Permit, Request }
 import ./town { Meters, Neighborhood, Street, Town }
 import ./workdays { Calendar, DaysOff, IdleDays, Weekday }

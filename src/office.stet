@@ -1,6 +1,6 @@
 // The calls to the office's old Python module, legacy/permit_office.py. office.py answers the port.
 import glue
-import ./calendar { Day }
+import ./days { Day }
 import ./permits { Closure, Dates, Days, Docket, Request }
 import ./town { Town }
 

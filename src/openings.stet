@@ -1,6 +1,6 @@
 // Where one job or one group of jobs can go, while the other closures stay where they are.
 import random { Rng }
-import ./calendar { monday_of }
+import ./days { monday_of }
 import ./detours { Meter }
 import ./permits { Closure, Request }
 import ./shifts { Mover, Shapes }

@@ -1,5 +1,5 @@
 // The permits that the office has issued, and the requests that are waiting for dates.
-import ./calendar { Day, monday_of }
+import ./days { Day, last_day, monday_of }
 import ./town { Town }
 import ./workdays { Calendar }
 
@@ -59,7 +59,7 @@ pub spec fn Docket.is_history(self, day: Int) -> Bool {
 pub fn Docket.history_end(self) -> Int {
   claim every day: Day { @is_history(day) == (day < result) }
 
-  @requests.map(request => Int(monday_of(request.earliest))).min() else (calendar.last_day + 1)
+  @requests.map(request => Int(monday_of(request.earliest))).min() else (last_day + 1)
 }
 
 pub fn Docket.names_a_calendar(self) -> Bool {

@@ -1,5 +1,5 @@
 // Turns a docket into a Schedule: it runs the search, and then checks what the search found.
-import ./calendar { Day }
+import ./days { Day }
 import ./detours { Meter, is_busy_week, weeks_of }
 import ./figures { Figures, week_of_timeline }
 import ./permits { Closure, Dates, Docket }

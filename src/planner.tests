@@ -1,5 +1,5 @@
 import random
-import ./calendar { first_day, last_day }
+import ./days { first_day, last_day }
 import ./model
 import ./office { StreetMap, old_dates }
 import ./permits { Permit, Request }

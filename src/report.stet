@@ -1,6 +1,6 @@
 // The text that the command prints. Names only appear in tables, which replace control characters.
 import unicode
-import ./calendar { Day, date_text }
+import ./days { Day, date_text }
 import ./detours { Detour, Meter, is_busy_week, weeks_of }
 import ./figures { Figures, week_of_timeline }
 import ./permits { Closure, Dates, Docket }

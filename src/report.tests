@@ -1,4 +1,4 @@
-import ./calendar { first_day, last_day }
+import ./days { first_day, last_day }
 import ./office
 import ./permits { Request }
 import ./planner

@@ -1,6 +1,6 @@
 // Towns and dockets that the tests share.
 import time
-import ./calendar { Day }
+import ./days { Day }
 import ./input
 import ./permits { Closure, Docket, Permit, Request }
 import ./town { Neighborhood, Street, Town }

@@ -1,6 +1,6 @@
 // Dates that are safe to print. The search that proposes them relies on Python's measurements, so
 // its answer is checked here, and the claims say that no Schedule can skip the check.
-import ./calendar { Day }
+import ./days { Day }
 import ./permits { Closure, Dates, Docket, Request }
 import ./routes { all_have_routes, before_any_work }
 

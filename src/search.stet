@@ -1,7 +1,7 @@
 // Looks for good dates for all the requests together. Nothing here is trusted: planner.stet checks
 // the answer.
 import random
-import ./calendar
+import ./days { first_day, last_day }
 import ./detours { Meter }
 import ./openings { Openings, earliest_dates, shapes_of }
 import ./permits { Closure, Dates, Docket }
@@ -39,7 +39,7 @@ fn Search.score(edit self) -> Score {
   closures = @docket.closures_with(@dates)
   timeline = Timeline(closures)
   var meters: i128 = 0, closed_street_days = 0, days_waited = 0
-  timeline.each_part(calendar.first_day, calendar.last_day, (streets, days) => {
+  timeline.each_part(first_day, last_day, (streets, days) => {
     meters += @meter.daily(streets).meters * days
     closed_street_days += streets.size * days
   })

@@ -1,4 +1,4 @@
-import ./calendar { Day }
+import ./days { Day }
 import ./drawn { with_calendars, with_urgent_jobs }
 import ./model
 import ./office { old_dates }
@@ -24,7 +24,7 @@ fn in_march(street: Size, days: Int, earliest: Int, latest: Int) -> Request {
 }
 
 fn with_no_deadline(street: Size, days: Int, earliest: Int) -> Request {
-  Request { id: "R", street, days, earliest: march(earliest), latest: calendar.last_day }
+  Request { id: "R", street, days, earliest: march(earliest), latest: last_day }
 }
 
 fn on_weekdays(request: Request) -> Request { Request { ..request, calendar: weekday_crew() } }
@@ -95,11 +95,11 @@ test "with no deadlines, the work is still done as soon as taking turns would do
   var rng = random.new(3)
   for _ in 0..40 {
     // The permit lasts for a week, or until further notice.
-    last = if rng.chance(0.5) { march(14) } else { calendar.last_day }
+    last = if rng.chance(0.5) { march(14) } else { last_day }
     closure = Closure { street: rng.below(8), first: march(8), last }
     requests = List.filled_by(rng.between(3, 25), _ => Request {
       ..with_no_deadline(rng.below(8), rng.between(1, 4), rng.between(1, 200)),
-      latest: calendar.last_day - rng.between(7, 1000),
+      latest: last_day - rng.between(7, 1000),
     })
 
     dates = found(beside_permit(closure, requests))
@@ -227,8 +227,8 @@ fn with_bystanders(docket: Docket, count: Size) -> Docket {
 
 test "a job isn't turned down for offering more dates" {
   // Quarry Lane can only close before the permit begins, and only if the other job makes way.
-  latest = each(march(21), calendar.last_day)
-  closure = Closure { street: hill_road, first: march(22), last: calendar.last_day }
+  latest = each(march(21), last_day)
+  closure = Closure { street: hill_road, first: march(22), last: last_day }
   quarry = Request { id: "R", street: quarry_lane, days: 14, earliest: march(1), latest }
   requests: List<Request> = [in_march(hill_road, 5, 8, 21), quarry]
   busy = with_bystanders(beside_permit(closure, requests), 100)

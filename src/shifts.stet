@@ -1,5 +1,5 @@
 // Moving jobs by a number of days: which ones to move together, and how far.
-import ./calendar { Day }
+import ./days { Day }
 import ./permits { Closure, Request, changes }
 
 // The sets of two or more jobs that overlap, directly or through each other. A long job ties

@@ -1,5 +1,5 @@
 // What a clerk has to be told beside the report, and could miss in it.
-import ./calendar { date_text }
+import ./days { date_text }
 import ./cut_offs { CutOff, cut_offs }
 import ./detours { Meter }
 import ./openings { first_allowed }

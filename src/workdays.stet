@@ -1,7 +1,7 @@
 // A crew's calendar. Its working days are numbered in order, so a job or a shutdown that lasts for
 // centuries costs no more than one that lasts a day.
 import json { Json }
-import ./calendar { Day, is_monday }
+import ./days { Day, is_monday }
 
 pub type Weekday = mon | tue | wed | thu | fri | sat | sun
 

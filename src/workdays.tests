@@ -1,5 +1,5 @@
 import random
-import ./calendar { first_day, last_day }
+import ./days { first_day, last_day }
 import ./drawn { draw_calendar }
 import ./model
 import ./samples { march, off_in_march, weekday_crew }
