@@ -1,11 +1,11 @@
 // Random dockets for testing the whole command. They're crowded, so that most have jobs that share
 // a street or get in each other's way, and all their names differ, so that a mix-up shows.
 import random { Rng }
+import ./calendar { Calendar, DaysOff, Weekday }
 import ./days { first_day, last_day }
 import ./permits { Closure, Docket, Permit, Request }
 import ./samples { march }
 import ./town { Neighborhood, Street, Town }
-import ./workdays { Calendar, DaysOff, Weekday }
 
 // Names of different widths, in no particular order.
 fn draw_names(edit rng: Rng, prefix: Str, count: Size) -> List<Text> {

@@ -2,10 +2,10 @@
 import json { Json }
 import time
 import unicode
+import ./calendar { Calendar, DaysOff, IdleDays, Weekday }
 import ./days { Day }
 import ./permits { Closure, Days, Docket, Permit, Request }
 import ./town { Meters, Neighborhood, Street, Town }
-import ./workdays { Calendar, DaysOff, IdleDays, Weekday }
 
 pub data InvalidInput { message: Text }
 

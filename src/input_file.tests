@@ -2,9 +2,9 @@
 // input.stet's and have none of its rules, so a test can change a field to something that's
 // refused.
 import json { Json, RawJson }
+import ./calendar { Calendar }
 import ./model { iso_date }
 import ./permits { Docket }
-import ./workdays { Calendar }
 
 pub data StreetEntry is Json { name: Text, from: Text, to: Text, meters: u32 }
 pub data NeighborhoodEntry is Json { name: Text, junction: Text }

@@ -1,8 +1,8 @@
 // The rules, worked out slowly and plainly. Nothing here calls the program's code or the Python.
 import time
+import ./calendar { Calendar }
 import ./permits { Closure, Dates, Docket, Request }
 import ./town { Town }
-import ./workdays { Calendar }
 
 // Each junction's distance to the hospital, or none if it has no open route.
 fn distances(town: Town, closed: [Size]) -> List<Int?> {

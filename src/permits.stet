@@ -1,7 +1,7 @@
 // The permits that the office has issued, and the requests that are waiting for dates.
+import ./calendar { Calendar }
 import ./days { Day, last_day, monday_of }
 import ./town { Town }
-import ./workdays { Calendar }
 
 // A street that's closed from the first day to the last, including both.
 pub data Closure { street: Size, first: Day, last: Day } where first <= last

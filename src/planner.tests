@@ -1,4 +1,5 @@
 import random
+import ./calendar { DaysOff }
 import ./days { first_day, last_day }
 import ./model
 import ./office { StreetMap, old_dates }
@@ -6,7 +7,6 @@ import ./permits { Permit, Request }
 import ./samples { SmallDocket, closed_in_march, march, millbrook }
 import ./samples { hill_road, mill_bridge, north_bridge, quarry_lane }
 import ./samples { weekday_crew }
-import ./workdays { DaysOff }
 
 fn planned(docket: Docket) -> Dates { plan(docket, old_dates(docket)).dates }
 

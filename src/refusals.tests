@@ -1,8 +1,8 @@
+import ./calendar { Calendar }
 import ./permits { Docket, Request }
 import ./planner
 import ./samples { march, mill_bridge, millbrook, north_bridge, orchard_close, quarry_lane }
 import ./samples { off_in_march, weekday_crew }
-import ./workdays { Calendar }
 
 // The window is the five days for which an issued permit closes Hill Road.
 fn refusal_of(street: Size, days: Int, calendar: Frozen<Calendar>? = none) -> Refusal {

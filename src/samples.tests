@@ -1,10 +1,10 @@
 // Towns and dockets that the tests share.
 import time
+import ./calendar { Calendar, DaysOff }
 import ./days { Day }
 import ./input
 import ./permits { Closure, Docket, Permit, Request }
 import ./town { Neighborhood, Street, Town }
-import ./workdays { Calendar, DaysOff }
 
 pub const millbrook_json: [u8] = embed "../examples/millbrook.json"
 

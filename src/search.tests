@@ -1,3 +1,4 @@
+import ./calendar { Calendar }
 import ./days { Day }
 import ./drawn { with_calendars, with_urgent_jobs }
 import ./model
@@ -8,7 +9,6 @@ import ./samples { closed_in_march, march, millbrook, millbrook_with, off_in_mar
 import ./samples { urgently, weekday_crew }
 import ./samples { hill_road, hospital_road, mill_bridge, north_bridge, quarry_lane }
 import ./town { Street }
-import ./workdays { Calendar }
 
 fn found(docket: Docket, rounds: Size = default_rounds) -> Dates {
   find_dates(docket, old_dates(docket), rounds)

@@ -1,6 +1,6 @@
 // What a clerk has to be told beside the report, and could miss in it.
-import ./days { date_text }
 import ./cut_offs { CutOff, cut_offs }
+import ./days { date_text }
 import ./detours { Meter }
 import ./openings { first_allowed }
 import ./permits { Docket }

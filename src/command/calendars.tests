@@ -1,10 +1,10 @@
 // Jobs that count their days by a crew's calendar, and the idle days that this leaves.
 import server/scenarios { CommandResult }
+import ../calendar { Calendar }
 import ../input_file { InputFile, calendar_entry }
 import ../main { run_on, run_on_file }
 import ../samples { days_off, millbrook_with, permit, request, weekday_crew }
 import ../samples { high_street, hill_road, mill_bridge, north_bridge, orchard_close }
-import ../workdays { Calendar }
 
 test "a job with a calendar waits for Monday, and one with none takes the weekend" with scenarios {
   docket = millbrook_with([
