@@ -1,7 +1,7 @@
 // A crew's calendar. Its working days are numbered in order, so a job or a shutdown that lasts for
 // centuries costs no more than one that lasts a day.
 import json { Json }
-import ./days { Day, is_monday }
+import ./days { Day, days_since_monday, is_monday, monday_of_week, week_number }
 
 pub type Weekday = mon | tue | wed | thu | fri | sat | sun
 
@@ -13,15 +13,15 @@ pub data DaysOff { first: Day, last: Day } where first <= last
 pub type IdleDays = Int where it >= 0
 
 // The days from Monday to each weekday that's worked, in order.
-type Week { offsets: List<Int> }
+type WorkWeek { offsets: List<Int> }
 
-// How many of these weekdays there are from Monday 1969-12-29 until just before this day.
-fn Week.number_of(self, day: Int) -> Int {
-  (day + 3).floor_div(7) * @offsets.size + @offsets.count(offset => offset < (day + 3).floor_mod(7))
+// How many of these weekdays there are from the start of week 0 until just before this day.
+fn WorkWeek.number_of(self, day: Int) -> Int {
+  week_number(day) * @offsets.size + @offsets.count(offset => offset < days_since_monday(day))
 }
 
-fn Week.day_numbered(self, number: Int) -> Int {
-  number.floor_div(@offsets.size) * 7 + @offsets[number.floor_mod(@offsets.size)] - 3
+fn WorkWeek.day_numbered(self, number: Int) -> Int {
+  monday_of_week(number.floor_div(@offsets.size)) + @offsets[number.floor_mod(@offsets.size)]
 }
 
 pub type Calendar {
@@ -29,7 +29,7 @@ pub type Calendar {
   pub readonly weekdays: List<Weekday>,
   pub readonly days_off: List<DaysOff>,
   pub readonly max_idle_days: IdleDays,
-  week: Week,
+  week: WorkWeek,
 
   // The days off, in order and with no overlaps, and the number of the next working day after each.
   breaks: List<DaysOff>,
@@ -103,7 +103,7 @@ pub fn Calendar.new(
   claim result.name == name and result.max_idle_days == max_idle_days
   claim result.weekdays == weekdays and result.days_off == days_off
 
-  week = Week { offsets: Weekday.all.filter(each => weekdays.has(each)).map(each => Int(each)) }
+  week = WorkWeek { offsets: Weekday.all.filter(each => weekdays.has(each)).map(each => Int(each)) }
   breaks = merged(days_off)
   var resumes_at = List<Int>(), lost = 0
   for off in breaks {
@@ -134,7 +134,7 @@ pub fn Calendar.is_working_day(self, day: Day) -> Bool {
   claim result == @works_on(day)
 
   begun = @breaks.partition_point(off => off.first <= day)
-  @weekdays.any(weekday => Int(weekday) == (day + 3).floor_mod(7))
+  @weekdays.any(weekday => Int(weekday) == days_since_monday(day))
     and (begun == 0 or @breaks[begun - 1].last < day)
 }
 
