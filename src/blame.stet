@@ -39,7 +39,7 @@ pub fn permits_to_blame(docket: Docket, day: Day) -> List<Permit> {
         and any named in result { named.closure.street == permit.closure.street })
   }
 
-  blamed = closures_to_blame(docket.town, docket.issued.map(permit => permit.closure), day)
+  blamed = closures_to_blame(docket.town, docket.issued_closures(), day)
   streets = Set.of(blamed.map(closure => closure.street))
   named = docket.issued.filter(
     permit => permit.closure.first <= day <= permit.closure.last

@@ -41,7 +41,7 @@ pub fn cut_offs(docket: Docket) -> List<CutOff> {
     result[at - 1].day < result[at].day and not result[at - 1].names_the_same(result[at])
   }
 
-  issued = docket.issued.map(permit => permit.closure)
+  issued = docket.issued_closures()
   var days = changes(issued)
   days.push(first_day)
   days.sort()

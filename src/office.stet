@@ -32,7 +32,7 @@ pub fn old_dates(docket: Docket) -> Dates {
     }
   )
 
-  starts = StreetMap.load(docket.town).grant(docket.closures_with([]), applications)
+  starts = StreetMap.load(docket.town).grant(docket.issued_closures(), applications)
   if starts.size != docket.requests.size {
     fail glue.LibraryError { message: "it didn't give one answer for each request" }
   }

@@ -51,7 +51,7 @@ test "a window may cover the whole calendar" {
 
 test "the cheapest dates are the model's" (small: SmallDocket) {
   docket = small.docket()
-  var meter = Meter(docket.town), others = docket.closures_with([])
+  var meter = Meter(docket.town), others = docket.issued_closures()
   for request in docket.requests {
     found =
       Openings(request, shapes_of(request), others, docket.weekly_detour_limit).cheapest(edit meter)

@@ -71,6 +71,13 @@ pub fn Docket.names_a_calendar(self) -> Bool {
 // Each request's closure, in application order, or none for a request that has no dates.
 pub type Dates = List<Closure?>
 
+// What's closed before any request is granted.
+pub fn Docket.issued_closures(self) -> List<Closure> {
+  claim result == @issued.map(permit => permit.closure)
+
+  @issued.map(permit => permit.closure)
+}
+
 // Everything that's closed if these dates are granted.
 pub fn Docket.closures_with(self, dates: [Closure?]) -> List<Closure> {
   claim every permit in @issued { result.has(permit.closure) }
@@ -78,7 +85,7 @@ pub fn Docket.closures_with(self, dates: [Closure?]) -> List<Closure> {
     if granted is some(closure) { result.has(closure) }
   }
 
-  @issued.map(permit => permit.closure) + dates.filter_map(granted => granted)
+  @issued_closures() + dates.filter_map(granted => granted)
 }
 
 pub fn Request.window(self) -> Closure {

@@ -54,7 +54,7 @@ pub fn plan(docket: Docket, old_dates: Dates, rounds: Size = default_rounds) -> 
   // whom.
   claim (fails AlreadyCutOff { .. })
     == not (all_have_routes(docket.town, [], before_any_work) and every day: Day {
-      docket.is_history(day) or all_have_routes(docket.town, docket.closures_with([]), day)
+      docket.is_history(day) or all_have_routes(docket.town, docket.issued_closures(), day)
     })
 
   // With nothing to schedule, no permit can stop the run.
@@ -64,7 +64,7 @@ pub fn plan(docket: Docket, old_dates: Dates, rounds: Size = default_rounds) -> 
 
   claim if fails AlreadyCutOff { day, neighborhoods } {
     if all_have_routes(docket.town, [], before_any_work) {
-      issued = docket.closures_with([])
+      issued = docket.issued_closures()
       is_first_cut_off(docket.town, issued, docket.history_end(), day, neighborhoods)
     } else {
       is_first_cut_off(docket.town, [], before_any_work, day, neighborhoods)
@@ -76,7 +76,7 @@ pub fn plan(docket: Docket, old_dates: Dates, rounds: Size = default_rounds) -> 
   claim never uses Random
 
   // A neighborhood that has no route with every street open is no permit's fault.
-  issued = docket.closures_with([])
+  issued = docket.issued_closures()
   if first_cut_off(docket.town, [], before_any_work) is some(cut) { fail cut }
   if first_cut_off(docket.town, issued, docket.history_end()) is some(cut) { fail cut }
 
@@ -106,7 +106,7 @@ fn keeps_weekly_limit(docket: Docket, dates: Dates, edit meter: Meter) -> Bool {
 
   spec before = docket.issued.map(permit => permit.closure)
   spec after = before + dates.filter_map(granted => granted)
-  issued = Timeline(docket.closures_with([]))
+  issued = Timeline(docket.issued_closures())
   proposed = Timeline(docket.closures_with(dates))
   prove issued.shows(before) and proposed.shows(after)
   mondays = weeks_of(dates.filter_map(granted => granted))

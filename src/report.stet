@@ -270,14 +270,14 @@ fn weekly_totals(
 fn weekly_detours(schedule: Schedule, old_dates: Dates, edit meter: Meter) -> Text {
   claim if succeeds { weekly_totals returned _ }
   claim before weekly_totals(issued, proposed, granted, _) {
-    issued == schedule.docket.closures_with([])
+    issued == schedule.docket.issued_closures()
       and proposed == schedule.docket.closures_with(schedule.dates)
       and granted == schedule.docket.closures_with(old_dates)
   }
 
   docket = schedule.docket
   weeks = weekly_totals(
-    docket.closures_with([]),
+    docket.issued_closures(),
     docket.closures_with(schedule.dates),
     docket.closures_with(old_dates),
     edit meter,

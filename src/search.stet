@@ -66,7 +66,7 @@ fn Search.openings(self, job: Size) -> Openings {
 
 // Where the job could go if it were the only request.
 fn Search.openings_alone(self, job: Size) -> Openings {
-  issued = @docket.closures_with([])
+  issued = @docket.issued_closures()
   Openings(@docket.requests[job], @shapes[job], issued, @docket.weekly_detour_limit)
 }
 
