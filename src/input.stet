@@ -135,8 +135,7 @@ fn town_of(document: Document) -> Town {
   })
 
   hospital = junctions.find(document.hospital)
-  town = Town { junction_count: junctions.positions.size, hospital, streets, neighborhoods }
-  town
+  Town { junction_count: junctions.positions.size, hospital, streets, neighborhoods }
 }
 
 fn day_of(date: Date) -> Day { date.day_number() }
