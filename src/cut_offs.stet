@@ -1,10 +1,27 @@
-// The days on which the issued permits leave a neighborhood with no route.
+// Neighborhoods that have no route before any request is granted, and the messages that say so.
 import ./blame { cut_off_the_same, permits_to_blame }
-import ./days { Day, first_day }
+import ./days { Day, date_text, first_day }
 import ./permits { Closure, Docket, Permit, changes }
-import ./routes { all_have_routes, are_alike, cut_off_on, has_route, same_routes }
+import ./routes { all_have_routes, are_alike, cut_off_on, first_unsafe_day, has_route, same_routes }
+import ./town { Town }
 
+// These neighborhoods have no route even with every street open, which is no permit's fault.
+pub data Unreachable { neighborhoods: List<Size> }
+
+pub fn Unreachable.message(self, town: Town) -> Text {
+  names = town.neighborhood_names(@neighborhoods)
+  "there's no route to the hospital from {names}, even with every street open"
+}
+
+// On this day, these issued permits leave these neighborhoods with no route. That's a warning in
+// history, and stops the run outside it.
 pub data CutOff { day: Day, neighborhoods: List<Size>, permits: List<Permit> }
+
+pub fn CutOff.message(self, town: Town) -> Text {
+  ids = @permits.map(permit => permit.id).join(", ")
+  names = town.neighborhood_names(@neighborhoods)
+  "on {date_text(@day)}, the issued permits ({ids}) already cut off {names}"
+}
 
 // Whether it names just the neighborhoods that have no route on this day, and permits that are in
 // force then and are enough to cut them off.
@@ -27,6 +44,33 @@ spec fn is_covered(cuts: [CutOff], docket: Docket, issued: [Closure], day: Int) 
 
 fn CutOff.names_the_same(self, other: CutOff) -> Bool {
   @neighborhoods == other.neighborhoods and @permits == other.permits
+}
+
+// Whether it's true of its own day, and that's the first day outside history to have a cut-off.
+pub spec fn CutOff.is_first_outside_history(self, docket: Docket) -> Bool {
+  issued = docket.issued.map(permit => permit.closure)
+  @holds_on(docket, issued, @day)
+    and not docket.is_history(@day)
+    and not all_have_routes(docket.town, issued, @day)
+    and every day in first_day..@day {
+      docket.is_history(day) or all_have_routes(docket.town, issued, day)
+    }
+}
+
+pub spec fn cuts_off_outside_history(docket: Docket) -> Bool {
+  issued = docket.issued.map(permit => permit.closure)
+  any day: Day {
+    not docket.is_history(day) and not all_have_routes(docket.town, issued, day)
+  }
+}
+
+pub fn first_outside_history(docket: Docket) -> CutOff? {
+  claim (result is not none) == cuts_off_outside_history(docket)
+  claim if result is some(cut) { cut.is_first_outside_history(docket) }
+
+  issued = docket.issued_closures()
+  day = try first_unsafe_day(docket.town, issued, try docket.history_end())
+  cut_off(docket, issued, day)
 }
 
 // One for each day that has a cut-off, unless it would name the same as the day before.

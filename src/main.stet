@@ -6,15 +6,13 @@ import glue
 import io
 import system
 import tasks
-import ./blame
-import ./cut_offs { CutOff }
+import ./cut_offs { CutOff, Unreachable }
 import ./input
 import ./office
 import ./permits { Docket }
 import ./planner
 import ./report
-import ./routes
-import ./warnings { cut_off_text, warnings }
+import ./warnings { warnings }
 
 // Proposes dates for street work, so that the closures can coexist.
 data Options {
@@ -34,16 +32,6 @@ fn compare_versions(docket: Docket, rounds: Size) -> Output {
   Output { report: report.report(schedule, old_dates), warnings: warnings(schedule) }
 }
 
-fn explain(docket: Docket, cut: planner.AlreadyCutOff) -> Text {
-  if cut.day == routes.before_any_work {
-    names = report.neighborhood_names(docket, cut.neighborhoods)
-    return "there's no route to the hospital from {names}, even with every street open"
-  }
-
-  permits = blame.permits_to_blame(docket, cut.day)
-  cut_off_text(docket, CutOff { day: cut.day, neighborhoods: cut.neighborhoods, permits })
-}
-
 fn run(options: Options) {
   // The warnings follow the report, and only if it was written.
   claim before Log.line(_) { io.write_stdout returned _ }
@@ -57,7 +45,8 @@ fn run(options: Options) {
   // If Python's process dies, or its answer has the wrong type, the call panics.
   output = tasks.isolated(() => compare_versions(docket, options.rounds)) catch e {
     fail match e {
-      planner.AlreadyCutOff(cut) => Failure { exit_code: 1, message: explain(docket, cut) }
+      Unreachable(fault) => Failure { exit_code: 1, message: fault.message(docket.town) }
+      CutOff(cut) => Failure { exit_code: 1, message: cut.message(docket.town) }
       planner.FailedCheck(_) => Failure {
         exit_code: 3,
         message: "the dates that were found break a rule, so they aren't shown",
@@ -112,8 +101,12 @@ claim never uses Stdout except [io.write_stdout, cli.read, cli.report]
 fn main() -> u8 {
   claim run called or cli.read failed _
   claim if run called { (result == 0) == (io.write_stdout returned _) }
-  claim not run called or result != 1 or planner.plan failed planner.AlreadyCutOff { .. }
-  claim if planner.plan failed planner.AlreadyCutOff { .. } { result == 1 or result == 3 }
+  claim not run called
+    or result != 1
+    or planner.plan failed Unreachable { .. }
+    or planner.plan failed CutOff { .. }
+  claim if planner.plan failed Unreachable { .. } { result == 1 or result == 3 }
+  claim if planner.plan failed CutOff { .. } { result == 1 or result == 3 }
   claim if planner.plan failed planner.FailedCheck {} { result == 3 }
 
   options = cli.read<Options>("closures") catch e { return cli.report(e) }

@@ -1,6 +1,6 @@
 // The permits that the office has issued, and the requests that are waiting for dates.
 import ./calendar { Calendar }
-import ./days { Day, last_day, monday_of }
+import ./days { Day, monday_of }
 import ./town { Town }
 
 // A street that's closed from the first day to the last, including both.
@@ -55,11 +55,11 @@ pub spec fn Docket.is_history(self, day: Int) -> Bool {
   every request in @requests { day < monday_of(request.earliest) }
 }
 
-// The first day that isn't history.
-pub fn Docket.history_end(self) -> Int {
-  claim every day: Day { @is_history(day) == (day < result) }
+// The first day that isn't history, or none if every day is.
+pub fn Docket.history_end(self) -> Day? {
+  claim every day: Day { @is_history(day) == not (result is some(end) and end <= day) }
 
-  @requests.map(request => Int(monday_of(request.earliest))).min() else (last_day + 1)
+  @requests.map(request => monday_of(request.earliest)).min()
 }
 
 pub fn Docket.names_a_calendar(self) -> Bool {
@@ -72,11 +72,7 @@ pub fn Docket.names_a_calendar(self) -> Bool {
 pub type Dates = List<Closure?>
 
 // What's closed before any request is granted.
-pub fn Docket.issued_closures(self) -> List<Closure> {
-  claim result == @issued.map(permit => permit.closure)
-
-  @issued.map(permit => permit.closure)
-}
+pub fn Docket.issued_closures(self) -> List<Closure> { @issued.map(permit => permit.closure) }
 
 // Everything that's closed if these dates are granted.
 pub fn Docket.closures_with(self, dates: [Closure?]) -> List<Closure> {

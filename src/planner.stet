@@ -1,40 +1,17 @@
 // Turns a docket into a Schedule: it runs the search, and then checks what the search found.
+import ./cut_offs { CutOff, Unreachable, cuts_off_outside_history, first_outside_history }
 import ./days { Day }
 import ./detours { Meter, is_busy_week, weeks_of }
 import ./figures { Figures, week_of_timeline }
 import ./permits { Closure, Dates, Docket }
-import ./routes { all_have_routes, before_any_work, has_route }
+import ./routes { all_are_reachable, is_reachable, unreachable_neighborhoods }
 import ./schedule { Schedule }
 import ./search
 import ./timeline { Timeline }
-import ./town { Town }
 import ./urgency { keeps_urgent_dates }
-
-// No dates can help, since these neighborhoods are cut off before any request is granted.
-pub data AlreadyCutOff { day: Int, neighborhoods: List<Size> }
 
 // The search's dates break a rule, so either it or the Python has a bug.
 pub data FailedCheck {}
-
-spec fn is_first_cut_off(
-  town: Town,
-  closures: [Closure],
-  since: Int,
-  day: Int,
-  cut_off: [Size],
-) -> Bool {
-  since <= day
-    and not all_have_routes(town, closures, day)
-    and every earlier in since..day { all_have_routes(town, closures, earlier) }
-    and every n, neighborhood in town.neighborhoods {
-      cut_off.has(n) == not has_route(town, closures, day, neighborhood.junction)
-    }
-}
-
-fn first_cut_off(town: Town, closures: [Closure], since: Int) -> AlreadyCutOff? {
-  day = try routes.first_unsafe_day(town, closures, since)
-  AlreadyCutOff { day, neighborhoods: routes.cut_off_on(town, closures, day) }
-}
 
 pub const default_rounds = 500
 
@@ -50,35 +27,32 @@ pub fn plan(docket: Docket, old_dates: Dates, rounds: Size = default_rounds) -> 
     }
   }
 
-  // It blames the map or the issued permits exactly when they're at fault, and says when and for
-  // whom.
-  claim (fails AlreadyCutOff { .. })
-    == not (all_have_routes(docket.town, [], before_any_work) and every day: Day {
-      docket.is_history(day) or all_have_routes(docket.town, docket.issued_closures(), day)
-    })
-
-  // With nothing to schedule, no permit can stop the run.
-  claim if docket.requests.is_empty() and all_have_routes(docket.town, [], before_any_work) {
-    never fails AlreadyCutOff { .. }
-  }
-
-  claim if fails AlreadyCutOff { day, neighborhoods } {
-    if all_have_routes(docket.town, [], before_any_work) {
-      issued = docket.issued_closures()
-      is_first_cut_off(docket.town, issued, docket.history_end(), day, neighborhoods)
-    } else {
-      is_first_cut_off(docket.town, [], before_any_work, day, neighborhoods)
+  // It blames the map exactly when that's at fault, and says for whom.
+  claim (fails Unreachable { .. }) == not all_are_reachable(docket.town)
+  claim if fails Unreachable { neighborhoods } {
+    every n, neighborhood in docket.town.neighborhoods {
+      neighborhoods.has(n) == not is_reachable(docket.town, neighborhood.junction)
     }
   }
+
+  // Otherwise it blames the issued permits exactly when they are, and says when and for whom.
+  claim (fails CutOff { .. })
+    == (all_are_reachable(docket.town) and cuts_off_outside_history(docket))
+  claim if fails CutOff { day, neighborhoods, permits } {
+    CutOff { day, neighborhoods, permits }.is_first_outside_history(docket)
+  }
+
+  // With nothing to schedule, no permit can stop the run.
+  claim if docket.requests.is_empty() { never fails CutOff { .. } }
 
   // With no clock and no random seed, the same input gets the same dates.
   claim never uses Clock
   claim never uses Random
 
-  // A neighborhood that has no route with every street open is no permit's fault.
-  issued = docket.issued_closures()
-  if first_cut_off(docket.town, [], before_any_work) is some(cut) { fail cut }
-  if first_cut_off(docket.town, issued, docket.history_end()) is some(cut) { fail cut }
+  // No dates can help a neighborhood that has no route already.
+  unreachable = unreachable_neighborhoods(docket.town)
+  if not unreachable.is_empty() { fail Unreachable { neighborhoods: unreachable } }
+  if first_outside_history(docket) is some(cut) { fail cut }
 
   dates = search.find_dates(docket, old_dates, rounds)
   var meter = Meter(docket.town)

@@ -23,12 +23,13 @@ test "Millbrook's bridges take turns, and its jobs share closures" {
 
 test "every rule in the notes holds, by the model" (small: SmallDocket) {
   docket = small.docket()
-  if not model.keeps_rules(docket, List.filled(docket.requests.size, none)) {
-    expect planned(docket) fails AlreadyCutOff { .. }
-    return
+  if not model.detour(docket.town, []).1.is_empty() {
+    expect planned(docket) fails Unreachable { .. }
+  } else if not model.keeps_rules(docket, List.filled(docket.requests.size, none)) {
+    expect planned(docket) fails CutOff { .. }
+  } else {
+    model.expect_every_rule(docket, planned(docket))
   }
-
-  model.expect_every_rule(docket, planned(docket))
 }
 
 // From a day to thousands of years, with each number of digits as likely as the next.
@@ -85,7 +86,7 @@ test "thousands of neighborhoods behind the bridges are planned for within the s
 test "issued permits that cut off a neighborhood are reported, and not moved" {
   var docket = millbrook()
   docket.issued.push(Permit { id: "P-8", closure: closed_in_march(quarry_lane, 12, 20) })
-  expect planned(docket) fails AlreadyCutOff { day: march(12), neighborhoods: [2] }
+  expect planned(docket) fails CutOff { day: march(12), neighborhoods: [2], permits: docket.issued }
 }
 
 test "dates that cut off a neighborhood are refused, whatever Python measures" {

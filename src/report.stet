@@ -191,10 +191,6 @@ fn issued_permits(docket: Docket) -> Text {
   section("Issued permits, unchanged", ["Permit", "Street", "First day", "Last day"], rows)
 }
 
-pub fn neighborhood_names(docket: Docket, neighborhoods: [Size]) -> Text {
-  neighborhoods.map(position => docket.town.neighborhoods[position].name).join(", ")
-}
-
 fn detour_text(docket: Docket, detour: Detour) -> Text {
   if not detour.cut_off.is_empty() { return "no route" }
   if detour.meters > docket.weekly_detour_limit {
@@ -288,7 +284,7 @@ fn weekly_detours(schedule: Schedule, old_dates: Dates, edit meter: Meter) -> Te
     detour_text(docket, week.issued_only),
     detour_text(docket, week.new_version),
     detour_text(docket, week.old_version),
-    neighborhood_names(docket, week.old_version.cut_off),
+    docket.town.neighborhood_names(week.old_version.cut_off),
   ])
 
   section(

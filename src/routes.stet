@@ -1,5 +1,6 @@
 // Whether the neighborhoods can reach the hospital. The old Python module answers that too, but
 // nothing can be proved about it, so the last word is here.
+import ./days { Day }
 import ./permits { Closure, is_open }
 import ./town { Town }
 
@@ -128,11 +129,30 @@ pub spec fn all_have_routes(town: Town, closures: [Closure], day: Int) -> Bool {
   every neighborhood in town.neighborhoods { has_route(town, closures, day, neighborhood.junction) }
 }
 
-// This is before any closure can begin, so every street is open.
-pub const before_any_work = Int.min_value()
+// With no closures, one day is like another.
+const any_day = 0
+
+// Whether the junction has a route with every street open.
+pub spec fn is_reachable(town: Town, junction: Int) -> Bool {
+  has_route(town, [], any_day, junction)
+}
+
+pub spec fn all_are_reachable(town: Town) -> Bool {
+  every neighborhood in town.neighborhoods { is_reachable(town, neighborhood.junction) }
+}
+
+// The neighborhoods that have no route even with every street open.
+pub fn unreachable_neighborhoods(town: Town) -> List<Size> {
+  claim result.is_empty() == all_are_reachable(town)
+  claim every n, neighborhood in town.neighborhoods {
+    result.has(n) == not is_reachable(town, neighborhood.junction)
+  }
+
+  cut_off_on(town, [], any_day)
+}
 
 // Returns the first day, from `since` on, on which a neighborhood is cut off.
-pub fn first_unsafe_day(town: Town, closures: [Closure], since: Int) -> Int? {
+pub fn first_unsafe_day(town: Town, closures: [Closure], since: Day) -> Day? {
   claim if result is some(day) { since <= day and not all_have_routes(town, closures, day) }
   claim if result is some(day) {
     day == since or any closure in closures { closure.first == day }
@@ -151,7 +171,7 @@ pub fn first_unsafe_day(town: Town, closures: [Closure], since: Int) -> Int? {
   }
 
   // Things only get worse on a day when a closure begins.
-  var days = closures.map(closure => Int(closure.first)).filter(day => day > since)
+  var days = closures.map(closure => closure.first).filter(day => day > since)
   days.push(since)
   days.sort()
   for at, day in days {
@@ -175,6 +195,8 @@ pub fn first_unsafe_day(town: Town, closures: [Closure], since: Int) -> Int? {
 
   none
 }
+
+const before_any_work = Int.min_value()
 
 // The last day, up to this one, on which a closure began.
 spec fn latest_start(closures: [Closure], day: Int) -> Int {

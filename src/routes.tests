@@ -1,3 +1,4 @@
+import ./days { first_day }
 import ./model
 import ./samples { SmallClosure, SmallDay, SmallTown, closed_in_march, march, millbrook }
 import ./samples { mill_bridge, north_bridge }
@@ -24,10 +25,14 @@ test "the first unsafe day is the one that trying every day finds" (
   start: SmallDay?,
 ) {
   closures = small_closures.map(each => each.closure())
-  since: Int = if start is some(day) { day } else { before_any_work }
-  days = [before_any_work] + List.filled_by(50, day => day)
+  since: Day = if start is some(day) { day } else { first_day }
+  days: List<Day> = [first_day] + List.filled_by(50, day => day)
   expect first_unsafe_day(small.town(), closures, since) == days.first_where(
     day => day >= since
       and not model.detour(small.town(), model.closed_on(closures, day)).1.is_empty()
   )
+}
+
+test "the neighborhoods that never have a route match the model's" (small: SmallTown) {
+  expect unreachable_neighborhoods(small.town()) == model.detour(small.town(), []).1
 }

@@ -2,7 +2,7 @@
 // its answer is checked here, and the claims say that no Schedule can skip the check.
 import ./days { Day }
 import ./permits { Closure, Dates, Docket, Request }
-import ./routes { all_have_routes, before_any_work }
+import ./routes { all_are_reachable, all_have_routes, first_unsafe_day, unreachable_neighborhoods }
 
 pub type Schedule { pub readonly docket: Docket, pub readonly dates: Dates }
   claim are_whole_jobs(@docket.requests, @dates)
@@ -29,7 +29,7 @@ spec fn are_whole_jobs(requests: [Request], dates: [Closure?]) -> Bool {
 // history, with the issued permits where they are.
 spec fn keeps_routes_open(docket: Docket, dates: [Closure?]) -> Bool {
   closures = docket.issued.map(permit => permit.closure) + dates.filter_map(granted => granted)
-  all_have_routes(docket.town, [], before_any_work) and every day: Day {
+  all_are_reachable(docket.town) and every day: Day {
     docket.is_history(day) or all_have_routes(docket.town, closures, day)
   }
 }
@@ -49,8 +49,11 @@ pub fn Schedule.checked(docket: Docket, dates: Dates) -> Schedule? {
     == (are_whole_jobs(docket.requests, dates) and keeps_routes_open(docket, dates))
 
   if not docket.is_met_by(dates) { return none }
-  closures = docket.closures_with(dates)
-  if routes.first_unsafe_day(docket.town, closures, docket.history_end()) is not none {
+
+  // The map needs its own check, since there's no day to check if every day is history.
+  if not unreachable_neighborhoods(docket.town).is_empty() { return none }
+  if docket.history_end() is some(since)
+      and first_unsafe_day(docket.town, docket.closures_with(dates), since) is not none {
     return none
   }
 

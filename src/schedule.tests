@@ -1,5 +1,5 @@
 import ./samples { closed_in_march, mill_bridge, millbrook, north_bridge, quarry_lane }
-import ./samples { off_in_march, weekday_crew }
+import ./samples { millbrook_with, off_in_march, orchard_close, weekday_crew }
 
 // The positions of three of Millbrook's requests.
 const deck = 0
@@ -53,3 +53,10 @@ test "the issued permits count toward cutting a neighborhood off" {
 }
 
 test "a missing entry is refused" { expect Schedule.checked(millbrook(), []) is none }
+
+test "a neighborhood that never has a route is refused, even if every day is history" {
+  var docket = millbrook_with()
+  expect Schedule.checked(docket, []) is not none
+  _ = docket.town.streets.remove(orchard_close)
+  expect Schedule.checked(docket, []) is none
+}

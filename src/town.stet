@@ -15,3 +15,7 @@ pub data Town {
   where hospital < junction_count,
     streets.all(street => street.from < junction_count and street.to < junction_count),
     neighborhoods.all(neighborhood => neighborhood.junction < junction_count)
+
+pub fn Town.neighborhood_names(self, positions: [Size]) -> Text {
+  positions.map(position => @neighborhoods[position].name).join(", ")
+}

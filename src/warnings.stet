@@ -1,18 +1,10 @@
 // What a clerk has to be told beside the report, and could miss in it.
-import ./cut_offs { CutOff, cut_offs }
+import ./cut_offs { cut_offs }
 import ./days { date_text }
 import ./detours { Meter }
 import ./openings { first_allowed }
-import ./permits { Docket }
 import ./refusals { refusal }
-import ./report { neighborhood_names }
 import ./schedule { Schedule }
-
-pub fn cut_off_text(docket: Docket, cut: CutOff) -> Text {
-  ids = cut.permits.map(permit => permit.id).join(", ")
-  names = neighborhood_names(docket, cut.neighborhoods)
-  "on {date_text(cut.day)}, the issued permits ({ids}) already cut off {names}"
-}
 
 // What's wrong if the job has no dates, or starts later than its window and its calendar allow.
 fn setback(schedule: Schedule, job: Size, edit meter: Meter) -> Text? {
@@ -28,7 +20,7 @@ pub fn warnings(schedule: Schedule) -> List<Text> {
   docket = schedule.docket
 
   // There's no Schedule if a cut-off is outside history, so all of these are in it.
-  var lines = cut_offs(docket).map(cut => cut_off_text(docket, cut))
+  var lines = cut_offs(docket).map(cut => cut.message(docket.town))
   var meter = Meter(docket.town)
   for job, request in docket.requests {
     if request.is_urgent and setback(schedule, job, edit meter) is some(text) {
