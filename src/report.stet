@@ -1,12 +1,11 @@
 // The text that the command prints. Names only appear in tables, which replace control characters.
 import unicode
-import ./days { Day, date_text }
-import ./detours { Detour, Meter, is_busy_week, weeks_of }
-import ./figures { Figures, week_of_timeline }
+import ./days { date_text }
+import ./detours { Detour, Meter }
 import ./permits { Closure, Dates, Docket }
 import ./refusals { refusal }
 import ./schedule { Schedule }
-import ./timeline { Timeline }
+import ./weekly { weekly_totals }
 
 type Row = List<Text>
 
@@ -200,86 +199,12 @@ fn detour_text(docket: Docket, detour: Detour) -> Text {
   }
 }
 
-// One row of the weekly table.
-data Week { monday: Day, issued_only: Detour, new_version: Detour, old_version: Detour }
-
-spec fn Week.is_right(
-  self,
-  figures: Figures,
-  issued: [Closure],
-  proposed: [Closure],
-  granted: [Closure],
-) -> Bool {
-  @issued_only.meters == figures.weekly(issued, @monday)
-    and @new_version.meters == figures.weekly(proposed, @monday)
-    and @old_version.meters == figures.weekly(granted, @monday)
-}
-
-// `proposed` and `granted` are the closures of the new version and the old, with those of `issued`.
-fn weekly_totals(
-  issued: [Closure],
-  proposed: [Closure],
-  granted: [Closure],
-  edit meter: Meter,
-) -> List<Week> {
-  claim if succeeds {
-    every monday: Day {
-      result.any(week => week.monday == monday)
-        == (is_busy_week(proposed, monday) or is_busy_week(granted, monday))
-    }
-  }
-
-  claim every figures: Figures {
-    if succeeds and meter.agrees_with(figures) {
-      every week in result { week.is_right(figures, issued, proposed, granted) }
-    }
-  }
-
-  timelines = [Timeline(issued), Timeline(proposed), Timeline(granted)]
-  mondays = weeks_of(proposed + granted)
-  var weeks = List<Week>()
-  for at, monday in mondays {
-    invariant weeks.map(week => week.monday) == mondays[..at]
-
-    // Each timeline gives the same total as its own closures do.
-    prove every figures: Figures {
-      figures.total(timelines[0], monday, monday + 7) == figures.weekly(issued, monday)
-        and figures.total(timelines[1], monday, monday + 7) == figures.weekly(proposed, monday)
-        and figures.total(timelines[2], monday, monday + 7) == figures.weekly(granted, monday)
-    } by {
-      week_of_timeline(figures, timelines[0], issued, monday)
-      week_of_timeline(figures, timelines[1], proposed, monday)  // The new version.
-      week_of_timeline(figures, timelines[2], granted, monday)   // The old version.
-    }
-
-    weeks.push(Week {
-      monday,
-      issued_only: meter.weekly(timelines[0], monday),
-      new_version: meter.weekly(timelines[1], monday),
-      old_version: meter.weekly(timelines[2], monday),
-    })
-  }
-
-  weeks
-}
-
 fn weekly_detours(schedule: Schedule, old_dates: Dates, edit meter: Meter) -> Text {
   claim if succeeds { weekly_totals returned _ }
-  claim before weekly_totals(issued, proposed, granted, _) {
-    issued == schedule.docket.issued_closures()
-      and proposed == schedule.docket.closures_with(schedule.dates)
-      and granted == schedule.docket.closures_with(old_dates)
-  }
+  claim before weekly_totals(shown, compared, _) { shown == schedule and compared == old_dates }
 
   docket = schedule.docket
-  weeks = weekly_totals(
-    docket.issued_closures(),
-    docket.closures_with(schedule.dates),
-    docket.closures_with(old_dates),
-    edit meter,
-  )
-
-  rows: List<Row> = weeks.map(week => [
+  rows: List<Row> = weekly_totals(schedule, old_dates, edit meter).map(week => [
     date_text(week.monday),
     detour_text(docket, week.issued_only),
     detour_text(docket, week.new_version),
