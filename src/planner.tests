@@ -3,7 +3,7 @@ import ./calendar { DaysOff }
 import ./days { first_day, last_day }
 import ./model
 import ./office { StreetMap, old_dates }
-import ./permits { Permit, Request }
+import ./permits { Closure, Permit, Request }
 import ./samples { SmallDocket, closed_in_march, march, millbrook }
 import ./samples { hill_road, mill_bridge, north_bridge, quarry_lane }
 import ./samples { weekday_crew }
@@ -108,21 +108,4 @@ test "dates that exceed the weekly limit are refused, whatever the search was to
   } else {
     expect plan(docket, [none]).dates == [closed_in_march(mill_bridge, 1, 5)]
   }
-}
-
-test "the last check lets a week reach the limit, or stay where the issued permits put it" {
-  var docket = millbrook(), dates = List<Closure?>.filled(6, none)
-  var meter = Meter(docket.town)
-  dates[0] = closed_in_march(mill_bridge, 1, 5)
-  dates[3] = closed_in_march(hill_road, 8, 10)
-  docket.weekly_detour_limit = 4000
-  expect keeps_weekly_limit(docket, dates, edit meter)
-  docket.weekly_detour_limit = 3999
-  expect not keeps_weekly_limit(docket, dates, edit meter)
-
-  dates[0] = none
-  docket.weekly_detour_limit = 0
-  expect keeps_weekly_limit(docket, dates, edit meter)
-  dates[3] = closed_in_march(hill_road, 11, 13)
-  expect not keeps_weekly_limit(docket, dates, edit meter)
 }

@@ -1,15 +1,20 @@
 import ./samples { closed_in_march, mill_bridge, millbrook, north_bridge, quarry_lane }
-import ./samples { millbrook_with, off_in_march, orchard_close, weekday_crew }
+import ./samples { hill_road, millbrook_with, off_in_march, orchard_close, weekday_crew }
 
 // The positions of three of Millbrook's requests.
 const deck = 0
 const railings = 1
 const drains = 4
 
+// No week can exceed this limit, so any dates that are refused break another rule.
+fn unlimited() -> Docket {
+  Docket { ..millbrook(), weekly_detour_limit: u64.max_value() }
+}
+
 fn is_accepted(granted: [(Size, Closure)]) -> Bool {
   var dates = List<Closure?>.filled(6, none)
   for (job, closure) in granted { dates[job] = closure }
-  Schedule.checked(millbrook(), dates) is not none
+  Schedule.checked(unlimited(), dates) is not none
 }
 
 test "a job may touch either end of its window, but not pass it" {
@@ -26,7 +31,7 @@ test "a job has to get its own street and its own number of days" {
 
 // The deck takes five days. Its crew has weekends off, and Friday the 19th.
 fn suits_deck_crew(first: Int, last: Int) -> Bool {
-  var docket = millbrook(), dates = List<Closure?>.filled(6, none)
+  var docket = unlimited(), dates = List<Closure?>.filled(6, none)
   docket.requests[deck].calendar = weekday_crew([off_in_march(19, 19)])
   dates[deck] = closed_in_march(mill_bridge, first, last)
   Schedule.checked(docket, dates) is not none
@@ -59,4 +64,21 @@ test "a neighborhood that never has a route is refused, even if every day is his
   expect Schedule.checked(docket, []) is not none
   _ = docket.town.streets.remove(orchard_close)
   expect Schedule.checked(docket, []) is none
+}
+
+test "the last check lets a week reach the limit, or stay where the issued permits put it" {
+  var docket = millbrook(), dates = List<Closure?>.filled(6, none)
+  var meter = Meter(docket.town)
+  dates[0] = closed_in_march(mill_bridge, 1, 5)
+  dates[3] = closed_in_march(hill_road, 8, 10)
+  docket.weekly_detour_limit = 4000
+  expect keeps_weekly_limit(docket, dates, edit meter)
+  docket.weekly_detour_limit = 3999
+  expect not keeps_weekly_limit(docket, dates, edit meter)
+
+  dates[0] = none
+  docket.weekly_detour_limit = 0
+  expect keeps_weekly_limit(docket, dates, edit meter)
+  dates[3] = closed_in_march(hill_road, 11, 13)
+  expect not keeps_weekly_limit(docket, dates, edit meter)
 }
