@@ -13,6 +13,10 @@ pub data Detour {
   cut_off: List<Size> = [],  // These are in order.
 }
 
+// A Meter keeps every answer, even a wrong one, so a run has three that share nothing:
+// - The search's, which isn't trusted.
+// - The last check's, which has to be fresh to catch a wrong figure that misled the search.
+// - One for the report and the warnings, so that no figure of the search's is printed.
 pub type Meter {
   street_map: StreetMap,
   neighborhood_count: Size,

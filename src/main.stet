@@ -7,6 +7,7 @@ import io
 import system
 import tasks
 import ./cut_offs { CutOff, Unreachable }
+import ./detours { Meter }
 import ./input
 import ./office
 import ./permits { Docket }
@@ -29,7 +30,11 @@ data Output { report: Text, warnings: List<Text> }
 fn compare_versions(docket: Docket, rounds: Size) -> Output {
   old_dates = office.old_dates(docket)
   schedule = planner.plan(docket, old_dates, rounds)
-  Output { report: report.report(schedule, old_dates), warnings: warnings(schedule) }
+  var meter = Meter(docket.town)
+  Output {
+    report: report.report(schedule, old_dates, edit meter),
+    warnings: warnings(schedule, edit meter),
+  }
 }
 
 fn run(options: Options) {
@@ -75,7 +80,7 @@ fn run(options: Options) {
 claim before io.write_stdout(text) {
   any input.read_docket(_) returned docket {
     any planner.plan(planned, _, _) returned schedule {
-      planned == docket and any report.report(reported, _) returned written {
+      planned == docket and any report.report(reported, _, _) returned written {
         reported == schedule and written.bytes == text
       }
     }
@@ -87,7 +92,7 @@ claim before planner.plan(planned, _, _) {
   any input.read_docket(_) returned docket { planned == docket }
 }
 
-claim before report.report(schedule, compared) {
+claim before report.report(schedule, compared, _) {
   any office.old_dates(docket) returned dates { docket == schedule.docket and dates == compared }
 }
 

@@ -9,7 +9,7 @@ import ./weekly { weekly_totals }
 
 type Row = List<Text>
 
-pub fn report(schedule: Schedule, old_dates: Dates) -> Text {
+pub fn report(schedule: Schedule, old_dates: Dates, edit meter: Meter) -> Text {
   // It has all six tables, and each one is about this schedule and these old dates.
   claim if succeeds {
     any proposed_dates(shown) returned table { shown == schedule and result.starts_with(table) }
@@ -41,7 +41,6 @@ pub fn report(schedule: Schedule, old_dates: Dates) -> Text {
     }
   }
 
-  var meter = Meter(schedule.docket.town)
   var tables: List<Text> = [
     proposed_dates(schedule),
     issued_permits(schedule.docket),

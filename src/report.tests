@@ -6,7 +6,8 @@ import ./samples { hill_road, march, mill_bridge, millbrook, north_bridge, quarr
 
 fn report_on(docket: Docket) -> Text {
   old_dates = office.old_dates(docket)
-  report(planner.plan(docket, old_dates), old_dates)
+  var meter = Meter(docket.town)
+  report(planner.plan(docket, old_dates), old_dates, edit meter)
 }
 
 // The report's lines, with one space between words.

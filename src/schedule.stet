@@ -73,7 +73,7 @@ pub fn Schedule.checked(docket: Docket, dates: Dates) -> Schedule? {
         and keeps_routes_open(docket, dates))
   }
 
-  // This Meter has to be a fresh one. The search's would repeat any wrong figure that misled it.
+  // This has to be a fresh Meter, and never the search's.
   var meter = Meter(docket.town)
   if not keeps_weekly_limit(docket, dates, edit meter) { return none }
   if not docket.is_met_by(dates) { return none }

@@ -16,12 +16,11 @@ fn setback(schedule: Schedule, job: Size, edit meter: Meter) -> Text? {
   "starts on {date_text(closure.first)} instead of {date_text(soonest.first)}"
 }
 
-pub fn warnings(schedule: Schedule) -> List<Text> {
+pub fn warnings(schedule: Schedule, edit meter: Meter) -> List<Text> {
   docket = schedule.docket
 
   // There's no Schedule if a cut-off is outside history, so all of these are in it.
   var lines = cut_offs(docket).map(cut => cut.message(docket.town))
-  var meter = Meter(docket.town)
   for job, request in docket.requests {
     if request.is_urgent and setback(schedule, job, edit meter) is some(text) {
       lines.push("urgent job {request.id} {text}")

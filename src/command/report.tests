@@ -1,6 +1,7 @@
 // The report on dockets at the edges of what the rules allow. src/report.tests has its details.
 import server/scenarios { CommandResult }
 import ../main { run_on }
+import ../office { StreetMap }
 import ../samples { hill_road, mill_bridge, millbrook_with, permit, request }
 
 test "with no permits and no requests, every table is empty" with scenarios {
@@ -85,4 +86,11 @@ test "jobs may have the first and the last days that there are" with scenarios {
 
     """
   expect run_on(docket) == CommandResult { stdout }
+}
+
+test "a wrong figure that the search was given isn't printed" with scenarios {
+  // The search measures twice, and is told that the job is free. Its dates are safe all the same.
+  for _ in 0..2 { StreetMap.detours.answer_next([0, 0, 0]) }
+  docket = millbrook_with([request("deck", mill_bridge, 5, "2027-03-01", "2027-03-05")])
+  expect run_on(docket).stdout.lines().has("2027-03-01            0         4000         4000")
 }
