@@ -34,8 +34,8 @@ pub fn refusal(schedule: Schedule, job: Size, edit meter: Meter) -> Refusal {
   if request.days > request.working_days(request.earliest, request.latest) { return :too_few_days }
 
   others = in_the_way_of(schedule, job)
-  unlimited = Openings(request, shapes_of(request), others, i128.max_value())
-  if not unlimited.can_keep_calendar() { return :idle_too_long }
+  openings = Openings(request, shapes_of(request), others, schedule.docket.weekly_detour_limit)
+  if not openings.can_keep_calendar() { return :idle_too_long }
   if not meter.daily([request.street]).cut_off.is_empty() { return :only_route }
-  if unlimited.has_any(edit meter) { :over_limit } else { :cuts_off_together }
+  if openings.can_keep_routes_open(edit meter) { :over_limit } else { :cuts_off_together }
 }

@@ -1,6 +1,7 @@
 // Looks for good dates for all the requests together. Nothing here is trusted: planner.stet checks
 // the answer.
 import random
+import ./costs { Costs }
 import ./days { first_day, last_day }
 import ./detours { Meter }
 import ./openings { Openings, earliest_dates, shapes_of }
@@ -57,13 +58,6 @@ fn Search.score(edit self) -> Score {
   }
 }
 
-fn Search.openings(self, job: Size) -> Openings {
-  require @dates[job] is none
-
-  others = @docket.closures_with(@dates)
-  Openings(@docket.requests[job], @shapes[job], others, @docket.weekly_detour_limit)
-}
-
 // Where the job could go if it were the only request.
 fn Search.openings_alone(self, job: Size) -> Openings {
   issued = @docket.issued_closures()
@@ -72,7 +66,10 @@ fn Search.openings_alone(self, job: Size) -> Openings {
 
 // Gives a job that has no dates these ones, if they fit.
 fn Search.try_dates(edit self, job: Size, closure: Closure) {
-  if @openings(job).added_meters(edit @meter, closure) is not none { @dates[job] = closure }
+  require @dates[job] is none
+
+  costs = Costs(closure, @docket.closures_with(@dates), @docket.weekly_detour_limit)
+  if costs.fits(edit @meter, closure) { @dates[job] = closure }
 }
 
 fn Search.move_to_cheapest(edit self, job: Size) {
