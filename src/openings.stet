@@ -1,6 +1,7 @@
 // Where one job or one group of jobs can go, while the other closures stay where they are.
 import random { Rng }
 import ./costs { Costs, added_by }
+import ./days { Day }
 import ./detours { Meter }
 import ./permits { Closure, Request }
 import ./shifts { Mover, Shapes }
@@ -8,48 +9,51 @@ import ./shifts { Mover, Shapes }
 // A job starts at most this many days after the first date on which it fits.
 const longest_wait = 56
 
+// The dates that a job's window and its calendar allow, whatever else is closed. Making one takes a
+// while for a long calendar, so keep it if the job will choose its dates again.
+pub type AllowedDates { request: Request, shapes: Frozen<Shapes> }
+
+// A job of many years could have thousands of lengths, so closures of over a year count as alike.
+// Each holds whole weeks, so its length doesn't decide whether it fits. That only hides a start
+// with fewer days off, and `limit_wait` tries every start that the job may end up with.
+fn shapes_of(request: Request) -> Shapes {
+  last_start = request.last_start() else return Shapes {}
+  start = request.earliest
+  Shapes([Mover { request, start }], 0, last_start - start, longest: 366)
+}
+
+pub fn AllowedDates.new(request: Request) -> AllowedDates {
+  AllowedDates { request, shapes: Frozen.of(shapes_of(request)) }
+}
+
+// Just those that end by this day of the window.
+pub fn AllowedDates.ending_by(self, last: Day) -> AllowedDates {
+  AllowedDates { ..self, request: Request { ..@request, latest: last } }
+}
+
+fn AllowedDates.worth_trying(self, others: [Closure]) -> List<Closure> {
+  last_start = @request.last_start() else return []
+  start = @request.earliest
+  shifts.worth_trying([Mover { request: @request, start }], @shapes, others, 0, last_start - start)
+    .filter_map(shift => @request.closure_from(start + shift))
+}
+
+pub fn AllowedDates.first(self) -> Closure? { @worth_trying([]).first() }
+
 pub type Openings {
   request: Request,
   choices: List<Closure>,  // These keep the job's window and its calendar, and are in order.
   costs: Costs,
 }
 
-// This takes a while for a long calendar, but doesn't depend on what else is closed.
-//
-// A job of many years could have thousands of lengths, so closures of over a year count as alike.
-// Each holds whole weeks, so its length doesn't decide whether it fits. That only hides a start
-// with fewer days off, and `limit_wait` tries every start that the job may end up with.
-pub fn shapes_of(request: Request) -> Shapes {
-  last_start = request.last_start() else return Shapes {}
-  start = request.earliest
-  Shapes([Mover { request, start }], 0, last_start - start, longest: 366)
-}
-
-pub fn Openings.new(
-  request: Request,
-  shapes: Shapes,
-  others: [Closure],
-  weekly_limit: i128,
-) -> Openings {
-  window = request.window()
+pub fn AllowedDates.beside(self, others: [Closure], weekly_limit: i128) -> Openings {
+  window = @request.window()
   nearby = others.filter(other => other.shares_a_week_with(window))
   Openings {
-    request,
-    choices: dates_worth_trying(request, shapes, nearby),
+    request: @request,
+    choices: @worth_trying(nearby),
     costs: Costs(window, nearby, weekly_limit),
   }
-}
-
-fn dates_worth_trying(request: Request, shapes: Shapes, others: [Closure]) -> List<Closure> {
-  last_start = request.last_start() else return []
-  start = request.earliest
-  shifts.worth_trying([Mover { request, start }], shapes, others, 0, last_start - start)
-    .filter_map(shift => request.closure_from(start + shift))
-}
-
-// The first dates that the job's window and its calendar allow, whatever else is closed.
-pub fn first_allowed(request: Request) -> Closure? {
-  dates_worth_trying(request, shapes_of(request), []).first()
 }
 
 // Whether any dates in the job's window keep its calendar, whatever else is closed.

@@ -9,7 +9,7 @@ import ./samples { off_in_march, weekday_crew }
 fn in_millbrook(street: Size, days: Int, others: [Closure], limit: Int = 99_999) -> Closure? {
   var meter = Meter(millbrook().town)
   request = Request { id: "R", street, days, earliest: march(1), latest: march(28) }
-  Openings(request, shapes_of(request), others, limit).cheapest(edit meter)
+  AllowedDates(request).beside(others, limit).cheapest(edit meter)
 }
 
 test "a job takes the earliest dates that keep a route open" {
@@ -46,15 +46,14 @@ test "a window may cover the whole calendar" {
   var meter = Meter(millbrook().town)
   request = Request { id: "R", street: mill_bridge, days: 2, earliest: -719_162, latest: 2_932_896 }
   last_days = Closure { street: mill_bridge, first: 2_932_895, last: 2_932_896 }
-  expect Openings(request, shapes_of(request), [last_days], 9999).cheapest(edit meter) == last_days
+  expect AllowedDates(request).beside([last_days], 9999).cheapest(edit meter) == last_days
 }
 
 test "the cheapest dates are the model's" (small: SmallDocket) {
   docket = small.docket()
   var meter = Meter(docket.town), others = docket.issued_closures()
   for request in docket.requests {
-    found =
-      Openings(request, shapes_of(request), others, docket.weekly_detour_limit).cheapest(edit meter)
+    found = AllowedDates(request).beside(others, docket.weekly_detour_limit).cheapest(edit meter)
     expect found == model.cheapest(docket.town, Int(docket.weekly_detour_limit), others, request)
     if found is some(closure) { others.push(closure) }
   }
@@ -72,7 +71,7 @@ test "the starts that are skipped in a long window are never the best" {
     days = rng.between(1, if rng.chance(0.5) { 12 } else { 60 })
     request = Request { id: "R", street: rng.below(8), days, earliest: rng.below(7), latest: 220 }
     limit = rng.below(12_000)
-    var openings = Openings(request, shapes_of(request), others, limit)
+    var openings = AllowedDates(request).beside(others, limit)
     expect openings.cheapest(edit meter) == model.cheapest(town, limit, others, request)
     if openings.choices.size <= request.latest - days + 1 - request.earliest { with_gaps += 1 }
 
@@ -103,10 +102,10 @@ test "with a calendar too, the starts that are skipped are never the best" {
     }
 
     limit = rng.below(12_000)
-    var openings = Openings(request, shapes_of(request), others, limit)
+    var openings = AllowedDates(request).beside(others, limit)
     expect openings.cheapest(edit meter) == model.cheapest(town, limit, others, request)
     if openings.has_any(edit meter) { placed += 1 }
-    expect first_allowed(request)
+    expect AllowedDates(request).first()
       == model.days_of(request.window()).filter_map(day => model.dates_from(request, day)).first()
 
     openings.limit_wait(edit meter)
@@ -130,7 +129,7 @@ test "the one week in centuries that has no day off is found, among a few dozen 
   }
 
   var meter = Meter(millbrook().town)
-  openings = Openings(request, shapes_of(request), [], 9999)
+  openings = AllowedDates(request).beside([], 9999)
   expect openings.cheapest(edit meter)
     == closed_in_march(mill_bridge, 42_001, 42_000 + request.days)
   expect openings.choices.size < 60
@@ -159,11 +158,11 @@ test "the first dates that fit are found for a job of years, between long shutdo
       closed_in_march([north_bridge, hill_road][rng.below(2)], first, first + rng.below(400))
     })
 
-    var openings = Openings(request, shapes_of(request), others, 6000)
+    var openings = AllowedDates(request).beside(others, 6000)
     found = openings.first_fit(edit meter)
     openings.choices = model.days_of(request.window()).filter_map(day => request.closure_from(day))
     expect found == openings.first_fit(edit meter)
-    expect first_allowed(request) == openings.choices.first()
+    expect AllowedDates(request).first() == openings.choices.first()
     if found is not none { placed += 1 }
   }
 

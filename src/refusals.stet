@@ -1,6 +1,6 @@
 // Why a job has no dates, so that the office can tell the applicant what to change.
 import ./detours { Meter }
-import ./openings { Openings, shapes_of }
+import ./openings { AllowedDates }
 import ./permits { Closure, Dates }
 import ./schedule { Schedule }
 
@@ -34,7 +34,7 @@ pub fn refusal(schedule: Schedule, job: Size, edit meter: Meter) -> Refusal {
   if request.days > request.working_days(request.earliest, request.latest) { return :too_few_days }
 
   others = in_the_way_of(schedule, job)
-  openings = Openings(request, shapes_of(request), others, schedule.docket.weekly_detour_limit)
+  openings = AllowedDates(request).beside(others, schedule.docket.weekly_detour_limit)
   if not openings.can_keep_calendar() { return :idle_too_long }
   if not meter.daily([request.street]).cut_off.is_empty() { return :only_route }
   if openings.can_keep_routes_open(edit meter) { :over_limit } else { :cuts_off_together }

@@ -4,7 +4,7 @@ import random
 import ./costs { Costs }
 import ./days { first_day, last_day }
 import ./detours { Meter }
-import ./openings { Openings, earliest_dates, shapes_of }
+import ./openings { AllowedDates, Openings, earliest_dates }
 import ./permits { Closure, Dates, Docket }
 import ./shifts { Mover, Shapes }
 import ./timeline { Timeline }
@@ -29,7 +29,7 @@ type Reach =
 
 type Search {
   docket: read Docket,
-  shapes: List<Shapes>,  // There's one for each request.
+  allowed: List<AllowedDates>,  // There's one for each request.
   meter: Meter,
   dates: Dates,
   reach: Reach = :whole_window,
@@ -61,7 +61,7 @@ fn Search.score(edit self) -> Score {
 // Where the job could go if it were the only request.
 fn Search.openings_alone(self, job: Size) -> Openings {
   issued = @docket.issued_closures()
-  Openings(@docket.requests[job], @shapes[job], issued, @docket.weekly_detour_limit)
+  @allowed[job].beside(issued, @docket.weekly_detour_limit)
 }
 
 // Gives a job that has no dates these ones, if they fit.
@@ -73,12 +73,14 @@ fn Search.try_dates(edit self, job: Size, closure: Closure) {
 }
 
 fn Search.move_to_cheapest(edit self, job: Size) {
-  var request = copy @docket.requests[job]
-  if @reach == :no_later and @dates[job] is some(closure) { request.latest = closure.last }
+  var allowed = @allowed[job]
+  if @reach == :no_later and @dates[job] is some(closure) {
+    allowed = allowed.ending_by(closure.last)
+  }
 
   @dates[job] = none
   others = @docket.closures_with(@dates)
-  var openings = Openings(request, @shapes[job], others, @docket.weekly_detour_limit)
+  var openings = allowed.beside(others, @docket.weekly_detour_limit)
   if @reach != :whole_window { openings.limit_wait(edit @meter) }
   @dates[job] = openings.cheapest(edit @meter)
 }
@@ -218,7 +220,7 @@ fn Search.limit_waits(edit self, rounds: Size) {
 fn arrange(docket: Docket, old_dates: Dates, rounds: Size, take meter: Meter) -> Dates {
   var search = Search {
     docket,
-    shapes: docket.requests.map(request => shapes_of(request)),
+    allowed: docket.requests.map(request => AllowedDates(request)),
     meter,
     dates: List.filled(docket.requests.size, none),
   }

@@ -1,7 +1,7 @@
 // Urgent jobs get their dates first. The ordinary requests then see them as issued permits, which
 // no rearrangement can move.
 import ./detours { Meter }
-import ./openings { Openings, shapes_of }
+import ./openings { AllowedDates }
 import ./permits { Closure, Dates, Docket, Permit, Request }
 
 // The docket as it would be if no ordinary request had been made.
@@ -14,7 +14,7 @@ pub fn first_dates(docket: Docket, edit meter: Meter) -> Dates {
   var dates = Dates()
   for request in docket.requests {
     others = docket.closures_with(dates)
-    openings = Openings(request, shapes_of(request), others, docket.weekly_detour_limit)
+    openings = AllowedDates(request).beside(others, docket.weekly_detour_limit)
     dates.push(openings.first_fit(edit meter))
   }
 

@@ -2,7 +2,7 @@
 import ./cut_offs { cut_offs }
 import ./days { date_text }
 import ./detours { Meter }
-import ./openings { first_allowed }
+import ./openings { AllowedDates }
 import ./refusals { refusal }
 import ./schedule { Schedule }
 
@@ -10,8 +10,8 @@ import ./schedule { Schedule }
 fn setback(schedule: Schedule, job: Size, edit meter: Meter) -> Text? {
   closure =
     schedule.dates[job] else return "has no dates: {refusal(schedule, job, edit meter).text}"
-  soonest =
-    first_allowed(schedule.docket.requests[job]) else panic("the job's own dates are allowed")
+  soonest = AllowedDates(schedule.docket.requests[job]).first()
+    else panic("the job's own dates are allowed")
   if closure.first == soonest.first { return none }
   "starts on {date_text(closure.first)} instead of {date_text(soonest.first)}"
 }
