@@ -1,6 +1,6 @@
-// Where one job or one group of jobs can go, while the other closures stay where they are.
+// Where one job can go, while the other closures stay where they are.
 import random { Rng }
-import ./costs { Costs, added_by }
+import ./costs { Costs }
 import ./days { Day }
 import ./detours { Meter }
 import ./permits { Closure, Request }
@@ -99,28 +99,4 @@ pub fn Openings.cheapest(self, edit meter: Meter) -> Closure? {
   }
 
   best
-}
-
-// The group's earliest dates, up to `most_days` sooner, on which it fits and adds no more than now.
-pub fn earliest_dates(
-  group: [Mover],
-  shapes: Shapes,
-  most_days: Int,
-  others: [Closure],
-  weekly_limit: i128,
-  edit meter: Meter,
-) -> List<Closure> {
-  current = shifts.shifted(group, 0) else panic("a job's dates keep its window and its calendar")
-  reach = current.map(closure => Closure { ..closure, first: closure.first - most_days })
-  nearby = others.filter(other => reach.any(closure => closure.shares_a_week_with(other)))
-
-  // It fits where it is, unless Python finds that reopening a street can lengthen a detour.
-  now = added_by(current, nearby, weekly_limit, edit meter) else return current
-  for shift in shifts.worth_trying(group, shapes, nearby, -most_days, -1) {
-    sooner = shifts.shifted(group, shift) else continue
-    added = added_by(sooner, nearby, weekly_limit, edit meter) else continue
-    if added <= now { return sooner }
-  }
-
-  current
 }

@@ -4,9 +4,10 @@ import random
 import ./costs { Costs }
 import ./days { first_day, last_day }
 import ./detours { Meter }
-import ./openings { AllowedDates, Openings, earliest_dates }
+import ./groups { Effort, earliest_dates, overlapping_groups }
+import ./openings { AllowedDates, Openings }
 import ./permits { Closure, Dates, Docket }
-import ./shifts { Mover, Shapes }
+import ./shifts { Mover }
 import ./timeline { Timeline }
 import ./urgency
 
@@ -85,10 +86,8 @@ fn Search.move_to_cheapest(edit self, job: Size) {
   @dates[job] = openings.cheapest(edit @meter)
 }
 
-// Starts these jobs earlier by the same number of days, as far as it can at no more cost. Jobs that
-// overlap are often cheaper together, so that none of them would gain by going alone.
-// Unless it's thorough, it passes over the shifts that are only of interest for their days off.
-fn Search.bring_forward(edit self, group: [Size], is_thorough: Bool) {
+// Starts these jobs earlier by the same number of days, as far as it can at no more cost.
+fn Search.bring_forward(edit self, group: [Size], effort: Effort) {
   var movers = List<Mover>(), least_wait = Int.max_value()
   for job in group {
     request = @docket.requests[job]
@@ -101,9 +100,8 @@ fn Search.bring_forward(edit self, group: [Size], is_thorough: Bool) {
 
   for job in group { @dates[job] = none }
   others = @docket.closures_with(@dates)
-  shapes = if is_thorough { Shapes(movers, -least_wait, -1) } else { Shapes {} }
   closures =
-    earliest_dates(movers, shapes, least_wait, others, @docket.weekly_detour_limit, edit @meter)
+    earliest_dates(movers, least_wait, effort, others, @docket.weekly_detour_limit, edit @meter)
   for at, job in group { @dates[job] = closures[at] }
 }
 
@@ -120,8 +118,13 @@ fn Search.settle(edit self) {
     // Until the waits are limited, a group may lie beyond centuries of days off, which are slow to
     // look through. But its only dates as cheap as its own may be among them, or just after the
     // last. Without those it would creep back from the year 9999, by a few weeks in each pass.
-    is_thorough = @reach != :whole_window or seen.size > quick_passes
-    for group in shifts.overlapping_groups(@dates) { @bring_forward(group, is_thorough) }
+    effort: Effort = if @reach == :whole_window and seen.size <= quick_passes {
+      :quick
+    } else {
+      :thorough
+    }
+
+    for group in overlapping_groups(@dates) { @bring_forward(group, effort) }
   }
 }
 

@@ -1,28 +1,6 @@
-// Moving jobs by a number of days: which ones to move together, and how far.
+// Moving jobs by a number of days, and which numbers are worth trying.
 import ./days { Day }
 import ./permits { Closure, Request, changes }
-
-// The sets of two or more jobs that overlap, directly or through each other. A long job ties
-// together all that happen during it, so the sets that remain without the longer jobs count too.
-pub fn overlapping_groups(dates: [Closure?]) -> List<List<Size>> {
-  var placed = List<(Size, Closure)>(), groups = List<List<Size>>()
-  for job, granted in dates {
-    if granted is some(closure) { placed.push((job, closure)) }
-  }
-
-  placed.sort_by(((_, closure)) => closure.first)
-  for longest in Set.of(placed.map(((_, closure)) => closure.days())) {
-    var busy_until = Int.min_value()
-    for (job, closure) in placed {
-      if closure.days() > longest { continue }
-      if closure.first > busy_until { groups.push([]) }
-      groups[groups.size - 1].push(job)
-      busy_until = max(busy_until, closure.last)
-    }
-  }
-
-  Set.of(groups.filter(group => group.size > 1)).keys()
-}
 
 // A job, and the start that its shifts are counted from.
 pub data Mover { request: read Request, start: Day }
