@@ -25,15 +25,14 @@ Score is Ordered
 // How late a job may go when it chooses its dates again.
 type Reach =
   | whole_window
-  | longest_wait
-  | no_later  // The longest wait holds, and no job goes later than it is.
+  | longest_wait  // It may start at most 56 days after the first date on which it fits.
+  | no_later      // The longest wait holds, and it may not go later than it is.
 
 type Search {
   docket: read Docket,
   allowed: List<AllowedDates>,  // There's one for each request.
   meter: Meter,
   dates: Dates,
-  reach: Reach = :whole_window,
   rng: random.Rng = random.new(1),  // The seed is fixed, so a docket always gets the same dates.
 }
 
@@ -59,10 +58,24 @@ fn Search.score(edit self) -> Score {
   }
 }
 
-// Where the job could go if it were the only request.
-fn Search.openings_alone(self, job: Size) -> Openings {
-  issued = @docket.issued_closures()
-  @allowed[job].beside(issued, @docket.weekly_detour_limit)
+// Where the job could go beside these closures, within this reach.
+fn Search.openings(edit self, job: Size, others: [Closure], reach: Reach) -> Openings {
+  allowed = if reach == :no_later and @dates[job] is some(closure) {
+    @allowed[job].ending_by(closure.last)
+  } else {
+    @allowed[job]
+  }
+
+  var openings = allowed.beside(others, @docket.weekly_detour_limit)
+  if reach != :whole_window { openings.limit_wait(edit @meter) }
+  openings
+}
+
+// All that's closed, apart from these jobs.
+fn Search.closures_without(self, jobs: [Size]) -> List<Closure> {
+  var dates = copy @dates
+  for job in jobs { dates[job] = none }
+  @docket.closures_with(dates)
 }
 
 // Gives a job that has no dates these ones, if they fit.
@@ -73,17 +86,8 @@ fn Search.try_dates(edit self, job: Size, closure: Closure) {
   if costs.fits(edit @meter, closure) { @dates[job] = closure }
 }
 
-fn Search.move_to_cheapest(edit self, job: Size) {
-  var allowed = @allowed[job]
-  if @reach == :no_later and @dates[job] is some(closure) {
-    allowed = allowed.ending_by(closure.last)
-  }
-
-  @dates[job] = none
-  others = @docket.closures_with(@dates)
-  var openings = allowed.beside(others, @docket.weekly_detour_limit)
-  if @reach != :whole_window { openings.limit_wait(edit @meter) }
-  @dates[job] = openings.cheapest(edit @meter)
+fn Search.move_to_cheapest(edit self, job: Size, reach: Reach) {
+  @dates[job] = @openings(job, @closures_without([job]), reach).cheapest(edit @meter)
 }
 
 // Starts these jobs earlier by the same number of days, as far as it can at no more cost.
@@ -98,32 +102,21 @@ fn Search.bring_forward(edit self, group: [Size], effort: Effort) {
 
   if least_wait == 0 { return }
 
-  for job in group { @dates[job] = none }
-  others = @docket.closures_with(@dates)
+  others = @closures_without(group)
   closures =
     earliest_dates(movers, least_wait, effort, others, @docket.weekly_detour_limit, edit @meter)
   for at, job in group { @dates[job] = closures[at] }
 }
 
-// Nearly every docket settles within this many passes.
-const quick_passes = 10
-
 // Moves one job or one group at a time until none can do better, and no job that's left out can get
-// in. It also stops if the moves go round in a circle.
-fn Search.settle(edit self) {
+// in. It also stops if the moves go round in a circle. Groups get a quick look in the first
+// `quick_pass_count` passes, and a thorough one after those.
+fn Search.settle(edit self, reach: Reach, quick_pass_count: Size = 0) {
   var seen = Set<Dates>()
   while seen.add(@dates) {
-    for job in 0..@dates.size { @move_to_cheapest(job) }
+    for job in 0..@dates.size { @move_to_cheapest(job, reach) }
 
-    // Until the waits are limited, a group may lie beyond centuries of days off, which are slow to
-    // look through. But its only dates as cheap as its own may be among them, or just after the
-    // last. Without those it would creep back from the year 9999, by a few weeks in each pass.
-    effort: Effort = if @reach == :whole_window and seen.size <= quick_passes {
-      :quick
-    } else {
-      :thorough
-    }
-
+    effort: Effort = if seen.size <= quick_pass_count { :quick } else { :thorough }
     for group in overlapping_groups(@dates) { @bring_forward(group, effort) }
   }
 }
@@ -171,23 +164,23 @@ fn Search.neighbors(edit self, job: Size) -> List<Size> {
 // Makes a change that `settle` can't, as it takes several moves that only pay off together. One job
 // is pushed in at random dates that the issued permits allow, and those around it choose again. The
 // result may be worse.
-fn Search.shake(edit self, job: Size) {
-  var openings = @openings_alone(job)
-  if @reach != :whole_window { openings.limit_wait(edit @meter) }
+fn Search.shake(edit self, job: Size, reach: Reach) {
+  openings = @openings(job, @docket.issued_closures(), reach)
   closure = openings.draw(edit @meter, edit @rng) else panic("the job fits by itself")
   var movers = @push_in(job, closure)
   for other in @neighbors(job) { _ = movers.push_unique(other) }
 
   @rng.shuffle(edit movers)
   for other in movers { @dates[other] = none }
-  for other in movers + [job] { @move_to_cheapest(other) }
+  for other in movers + [job] { @move_to_cheapest(other, reach) }
 }
 
 // Shakes one of these jobs in each round, and keeps the result unless it's worse.
-fn Search.improve(edit self, jobs: [Size], rounds: Size) {
+fn Search.improve(edit self, jobs: [Size], reach: Reach, rounds: Size) {
   var possible = List<Size>()
   for job in jobs {
-    if @openings_alone(job).has_any(edit @meter) { possible.push(job) }
+    alone = @openings(job, @docket.issued_closures(), :whole_window)
+    if alone.has_any(edit @meter) { possible.push(job) }
   }
 
   var best = @score()
@@ -198,28 +191,30 @@ fn Search.improve(edit self, jobs: [Size], rounds: Size) {
     job = @rng.choice(pool) else return
 
     saved = @dates
-    @shake(job)
+    @shake(job, reach)
     score = @score()
     if score <= best { best = score } else { @dates = saved }
   }
 }
 
-// Cuts each wait down to the longest that's allowed, and rearranges the jobs that this moved.
-fn Search.limit_waits(edit self, rounds: Size) {
-  before = @dates
-  @reach = :longest_wait
-  @settle()
-  @improve(@jobs_where(job => @dates[job] != before[job]), rounds)
-  @settle()
-
-  // One job's move can open a much earlier date for another, whose move can undo the first. That
-  // can't go on forever if they only move earlier.
-  @reach = :no_later
-  @settle()
+// Gives the jobs as many of the old module's dates as keep the rules.
+fn Search.adopt(edit self, old_dates: Dates) {
+  for job, granted in old_dates {
+    // The old module knows no calendars, so its dates may not be the job's to take.
+    if granted is some(closure) and @docket.requests[job].closure_from(closure.first) == closure {
+      @try_dates(job, closure)
+    }
+  }
 }
 
-// Starts from as many of the old module's dates as keep the rules, and never places fewer jobs. The
-// waits are limited last, when the jobs have their places, so that it costs none of them its place.
+// Until the waits are limited, a group may sit in the year 9999, where there are no holidays to pay
+// for. Looking through all the days off before it is slow, and nearly every docket settles without
+// that, within this many passes. If one doesn't, a group may be creeping back by a few weeks in
+// each pass, because the early dates that cost no more are near days off. A thorough look finds
+// those.
+const quick_passes = 10
+
+// All the phases of the search, in order. None of them ends with fewer jobs placed than it began.
 fn arrange(docket: Docket, old_dates: Dates, rounds: Size, take meter: Meter) -> Dates {
   var search = Search {
     docket,
@@ -228,17 +223,22 @@ fn arrange(docket: Docket, old_dates: Dates, rounds: Size, take meter: Meter) ->
     dates: List.filled(docket.requests.size, none),
   }
 
-  for job, granted in old_dates {
-    // The old module knows no calendars, so its dates may not be the job's to take.
-    if granted is some(closure) and docket.requests[job].closure_from(closure.first) == closure {
-      search.try_dates(job, closure)
-    }
-  }
+  // Place as many jobs as possible, starting from the old module's dates.
+  search.adopt(old_dates)
+  search.settle(:whole_window, quick_passes)
+  search.improve(search.jobs_where(_ => true), :whole_window, rounds)
+  search.settle(:whole_window, quick_passes)
 
-  search.settle()
-  search.improve(List.filled_by(docket.requests.size, job => job), rounds)
-  search.settle()
-  search.limit_waits(rounds)
+  // Cut the waits down, and rearrange the jobs that this moves. They all have their places by now,
+  // so it costs none of them its place.
+  placed = search.dates
+  search.settle(:longest_wait)
+  search.improve(search.jobs_where(job => search.dates[job] != placed[job]), :longest_wait, rounds)
+  search.settle(:longest_wait)
+
+  // One job's move can open a much earlier date for another, whose move can undo the first. That
+  // can't go on forever if they only move earlier.
+  search.settle(:no_later)
   search.dates
 }
 
