@@ -6,7 +6,7 @@ import ./days { first_day, last_day }
 import ./detours { Meter }
 import ./groups { Effort, earliest_dates, overlapping_groups }
 import ./openings { AllowedDates, Openings }
-import ./permits { Closure, Dates, Docket }
+import ./permits { Closure, Dates, Docket, Request }
 import ./shifts { Mover }
 import ./timeline { Timeline }
 import ./urgency
@@ -29,23 +29,31 @@ type Reach =
   | no_later      // The longest wait holds, and it may not go later than it is.
 
 type Search {
-  docket: read Docket,
+  requests: List<Request>,      // These are the ordinary ones.
   allowed: List<AllowedDates>,  // There's one for each request.
+  fixed: List<Closure>,         // These are the issued permits' and the urgent jobs'.
+  weekly_limit: u64,
   meter: Meter,
   dates: Dates,
   rng: random.Rng = random.new(1),  // The seed is fixed, so a docket always gets the same dates.
 }
 
+// All that's closed, apart from any jobs that are listed.
+fn Search.closures(self, without: [Size] = []) -> List<Closure> {
+  var dates = copy @dates
+  for job in without { dates[job] = none }
+  @fixed + dates.filter_map(granted => granted)
+}
+
 fn Search.score(edit self) -> Score {
-  closures = @docket.closures_with(@dates)
-  timeline = Timeline(closures)
+  timeline = Timeline(@closures())
   var meters: i128 = 0, closed_street_days = 0, days_waited = 0
   timeline.each_part(first_day, last_day, (streets, days) => {
     meters += @meter.daily(streets).meters * days
     closed_street_days += streets.size * days
   })
 
-  for job, request in @docket.requests {
+  for job, request in @requests {
     if @dates[job] is some(closure) { days_waited += closure.first - request.earliest }
   }
 
@@ -66,35 +74,28 @@ fn Search.openings(edit self, job: Size, others: [Closure], reach: Reach) -> Ope
     @allowed[job]
   }
 
-  var openings = allowed.beside(others, @docket.weekly_detour_limit)
+  var openings = allowed.beside(others, @weekly_limit)
   if reach != :whole_window { openings.limit_wait(edit @meter) }
   openings
-}
-
-// All that's closed, apart from these jobs.
-fn Search.closures_without(self, jobs: [Size]) -> List<Closure> {
-  var dates = copy @dates
-  for job in jobs { dates[job] = none }
-  @docket.closures_with(dates)
 }
 
 // Gives a job that has no dates these ones, if they fit.
 fn Search.try_dates(edit self, job: Size, closure: Closure) {
   require @dates[job] is none
 
-  costs = Costs(closure, @docket.closures_with(@dates), @docket.weekly_detour_limit)
+  costs = Costs(closure, @closures(), @weekly_limit)
   if costs.fits(edit @meter, closure) { @dates[job] = closure }
 }
 
 fn Search.move_to_cheapest(edit self, job: Size, reach: Reach) {
-  @dates[job] = @openings(job, @closures_without([job]), reach).cheapest(edit @meter)
+  @dates[job] = @openings(job, @closures(without: [job]), reach).cheapest(edit @meter)
 }
 
 // Starts these jobs earlier by the same number of days, as far as it can at no more cost.
 fn Search.bring_forward(edit self, group: [Size], effort: Effort) {
   var movers = List<Mover>(), least_wait = Int.max_value()
   for job in group {
-    request = @docket.requests[job]
+    request = @requests[job]
     closure = @dates[job] else panic("a group's jobs have dates")
     movers.push(Mover { request, start: closure.first })
     least_wait = min(least_wait, closure.first - request.earliest)
@@ -102,9 +103,8 @@ fn Search.bring_forward(edit self, group: [Size], effort: Effort) {
 
   if least_wait == 0 { return }
 
-  others = @closures_without(group)
-  closures =
-    earliest_dates(movers, least_wait, effort, others, @docket.weekly_detour_limit, edit @meter)
+  others = @closures(without: group)
+  closures = earliest_dates(movers, least_wait, effort, others, @weekly_limit, edit @meter)
   for at, job in group { @dates[job] = closures[at] }
 }
 
@@ -153,7 +153,7 @@ fn Search.push_in(edit self, job: Size, closure: Closure) -> List<Size> {
 
 // A few jobs that might gain from this one's move: some on its street, and some on any other.
 fn Search.neighbors(edit self, job: Size) -> List<Size> {
-  requests = @docket.requests
+  requests = @requests
   window = requests[job].window()
   nearby =
     @jobs_where(other => other != job and requests[other].window().shares_a_week_with(window))
@@ -162,10 +162,10 @@ fn Search.neighbors(edit self, job: Size) -> List<Size> {
 }
 
 // Makes a change that `settle` can't, as it takes several moves that only pay off together. One job
-// is pushed in at random dates that the issued permits allow, and those around it choose again. The
+// is pushed in at random dates that the fixed closures allow, and those around it choose again. The
 // result may be worse.
 fn Search.shake(edit self, job: Size, reach: Reach) {
-  openings = @openings(job, @docket.issued_closures(), reach)
+  openings = @openings(job, @fixed, reach)
   closure = openings.draw(edit @meter, edit @rng) else panic("the job fits by itself")
   var movers = @push_in(job, closure)
   for other in @neighbors(job) { _ = movers.push_unique(other) }
@@ -179,7 +179,7 @@ fn Search.shake(edit self, job: Size, reach: Reach) {
 fn Search.improve(edit self, jobs: [Size], reach: Reach, rounds: Size) {
   var possible = List<Size>()
   for job in jobs {
-    alone = @openings(job, @docket.issued_closures(), :whole_window)
+    alone = @openings(job, @fixed, :whole_window)
     if alone.has_any(edit @meter) { possible.push(job) }
   }
 
@@ -201,7 +201,7 @@ fn Search.improve(edit self, jobs: [Size], reach: Reach, rounds: Size) {
 fn Search.adopt(edit self, old_dates: Dates) {
   for job, granted in old_dates {
     // The old module knows no calendars, so its dates may not be the job's to take.
-    if granted is some(closure) and @docket.requests[job].closure_from(closure.first) == closure {
+    if granted is some(closure) and @requests[job].closure_from(closure.first) == closure {
       @try_dates(job, closure)
     }
   }
@@ -215,37 +215,39 @@ fn Search.adopt(edit self, old_dates: Dates) {
 const quick_passes = 10
 
 // All the phases of the search, in order. None of them ends with fewer jobs placed than it began.
-fn arrange(docket: Docket, old_dates: Dates, rounds: Size, take meter: Meter) -> Dates {
-  var search = Search {
-    docket,
-    allowed: docket.requests.map(request => AllowedDates(request)),
-    meter,
-    dates: List.filled(docket.requests.size, none),
-  }
-
+fn Search.arrange(edit self, old_dates: Dates, rounds: Size) {
   // Place as many jobs as possible, starting from the old module's dates.
-  search.adopt(old_dates)
-  search.settle(:whole_window, quick_passes)
-  search.improve(search.jobs_where(_ => true), :whole_window, rounds)
-  search.settle(:whole_window, quick_passes)
+  @adopt(old_dates)
+  @settle(:whole_window, quick_passes)
+  @improve(@jobs_where(_ => true), :whole_window, rounds)
+  @settle(:whole_window, quick_passes)
 
   // Cut the waits down, and rearrange the jobs that this moves. They all have their places by now,
   // so it costs none of them its place.
-  placed = search.dates
-  search.settle(:longest_wait)
-  search.improve(search.jobs_where(job => search.dates[job] != placed[job]), :longest_wait, rounds)
-  search.settle(:longest_wait)
+  placed = @dates
+  @settle(:longest_wait)
+  @improve(@jobs_where(job => @dates[job] != placed[job]), :longest_wait, rounds)
+  @settle(:longest_wait)
 
   // One job's move can open a much earlier date for another, whose move can undo the first. That
   // can't go on forever if they only move earlier.
-  search.settle(:no_later)
-  search.dates
+  @settle(:no_later)
 }
 
 pub fn find_dates(docket: Docket, old_dates: Dates, rounds: Size) -> Dates {
   var meter = Meter(docket.town)
   urgent = urgency.first_dates(urgency.urgent_docket(docket), edit meter)
-  old_ordinary = urgency.ordinary_part(docket.requests, old_dates)
-  ordinary = arrange(urgency.ordinary_docket(docket, urgent), old_ordinary, rounds, meter)
-  urgency.in_application_order(docket.requests, urgent, ordinary)
+
+  requests = docket.requests.filter(request => not request.is_urgent)
+  var search = Search {
+    requests,
+    allowed: requests.map(request => AllowedDates(request)),
+    fixed: docket.closures_with(urgent),
+    weekly_limit: docket.weekly_detour_limit,
+    meter,
+    dates: List.filled(requests.size, none),
+  }
+
+  search.arrange(urgency.ordinary_part(docket.requests, old_dates), rounds)
+  urgency.in_application_order(docket.requests, urgent, search.dates)
 }

@@ -1,8 +1,8 @@
-// Urgent jobs get their dates first. The ordinary requests then see them as issued permits, which
-// no rearrangement can move.
+// Urgent jobs get their dates first. The search then arranges the ordinary requests around them,
+// and can no more move them than an issued permit.
 import ./detours { Meter }
 import ./openings { AllowedDates }
-import ./permits { Closure, Dates, Docket, Permit, Request }
+import ./permits { Closure, Dates, Docket, Request }
 
 // The docket as it would be if no ordinary request had been made.
 pub fn urgent_docket(docket: Docket) -> Docket {
@@ -19,16 +19,6 @@ pub fn first_dates(docket: Docket, edit meter: Meter) -> Dates {
   }
 
   dates
-}
-
-// What's left to arrange once the urgent jobs have these dates.
-pub fn ordinary_docket(docket: Docket, urgent_dates: Dates) -> Docket {
-  granted = urgent_dates.filter_map(dates => Permit { id: "", closure: try dates })
-  Docket {
-    ..docket,
-    issued: docket.issued + granted,
-    requests: docket.requests.filter(request => not request.is_urgent),
-  }
 }
 
 // Of every request's dates, just those of the ordinary ones.
