@@ -1,6 +1,5 @@
-// Writes the input file for a docket, as README.md describes it. These types are apart from
-// input.stet's and have none of its rules, so a test can change a field to something that's
-// refused.
+// Writes the input file for a docket, as README.md describes it. These types have none of the rules
+// of input.stet's, so a test can change a field to something that's refused.
 import json { Json, RawJson }
 import ./calendar { Calendar }
 import ./model { iso_date }

@@ -1,4 +1,4 @@
-// Looks for good dates for all the requests together. Nothing here is trusted: planner.stet checks
+// Looks for good dates for all the requests together. Nothing here is trusted: schedule.stet checks
 // the answer.
 import random
 import ./costs { Costs }
@@ -208,10 +208,9 @@ fn Search.adopt(edit self, old_dates: Dates) {
 }
 
 // Until the waits are limited, a group may sit in the year 9999, where there are no holidays to pay
-// for. Looking through all the days off before it is slow, and nearly every docket settles without
-// that, within this many passes. If one doesn't, a group may be creeping back by a few weeks in
-// each pass, because the early dates that cost no more are near days off. A thorough look finds
-// those.
+// for. Looking through all the days off before it is slow, and nearly every docket settles within
+// this many passes without doing so. If one doesn't, a group may be creeping back by a few weeks in
+// each pass, because its cheap early dates are near days off, where only a thorough look goes.
 const quick_passes = 10
 
 // All the phases of the search, in order. None of them ends with fewer jobs placed than it began.

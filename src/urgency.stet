@@ -1,5 +1,5 @@
 // Urgent jobs get their dates first. The search then arranges the ordinary requests around them,
-// and can no more move them than an issued permit.
+// and can no more move them than it can an issued permit.
 import ./detours { Meter }
 import ./openings { AllowedDates }
 import ./permits { Closure, Dates, Docket, Request }

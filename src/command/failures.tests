@@ -1,5 +1,4 @@
-// When Python fails or the search's dates fail their check, the exit code is 3 and no dates are
-// shown.
+// If Python fails, or the dates fail their check, the exit code is 3 and no dates are shown.
 import sim
 import server/scenarios
 import ../main { failure, run_on }
