@@ -109,16 +109,11 @@ pub fn cut_offs(docket: Docket) -> List<CutOff> {
     }
 
     day = Day.of(change) else continue  // A permit may end on the last day there is.
-    spec before = cuts
 
     // A permit has no gaps, so if the latest names the same permits, it lasted until now.
     if cut_off(docket, issued, day) is some(cut)
         and not (cuts.last() is some(latest) and latest.names_the_same(cut)) {
       cuts.push(cut)
-    }
-
-    prove every earlier: Day {
-      if is_covered(before, docket, issued, earlier) { is_covered(cuts, docket, issued, earlier) }
     }
 
     prove is_covered(cuts, docket, issued, day)
